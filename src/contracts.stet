@@ -1,0 +1,38 @@
+// A supply contract: its products, and how their prices are tied to indexes.
+import json { Json }
+import time { Year, YearMonth }
+import ./amounts { Portion, Price, hundred_percent }
+
+pub type Name = Text where not it.is_blank(), "can't be blank"
+pub type MonthCount = Int where it >= 0
+
+// A part of a price that follows an index, starting on the series with this base year.
+pub data Share { percent: Portion, index: Name, base_year: Year }
+
+pub data Product { id: Name, price: Price, fixed_percent: Portion, shares: List<Share> }
+  where totals_hundred(fixed_percent, shares),
+    "must have a fixed share and indexed shares that total exactly 100%"
+
+pub data Contract {
+  name: Name,
+  base_month: YearMonth,   // The original prices belong to this month's index values.
+  lag_months: MonthCount,  // A delivery uses the indexes of this many months earlier.
+  products: List<Product>,
+} where has_distinct_ids(products), "can't have two products with the same id"
+
+pub Contract is Json
+
+fn totals_hundred(fixed_percent: Portion, shares: [Share]) -> Bool {
+  fixed_percent + shares.sum(share => share.percent) == hundred_percent
+}
+
+fn has_distinct_ids(products: [Product]) -> Bool {
+  Set.of(products.map(product => product.id)).size == products.size
+}
+
+// An unknown field is refused, since a misspelled term would otherwise be left out of the price.
+pub fn Contract.from_json(text: Str) -> Contract { json.decode_strict<Contract>(text) }
+
+pub proof fn shares_total_hundred_percent(product: Product) {
+  claim product.fixed_percent + product.shares.sum(share => share.percent) == 100
+}
