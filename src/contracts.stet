@@ -2,14 +2,26 @@
 import json { Json }
 import time { Year, YearMonth }
 import ./amounts { Portion, Price, hundred_percent }
+import ./limits { Limits }
 
 pub type Name = Text where not it.is_blank(), "can't be blank"
 pub type MonthCount = Int where it >= 0
 
 // A part of a price that follows an index, starting on the series with this base year.
-pub data Share { percent: Portion, index: Name, base_year: Year }
+pub data Share {
+  percent: Portion,
+  index: Name,
+  base_year: Year,
+  limits: Limits = Limits {},  // These apply to the index's change, before it's weighted.
+}
 
-pub data Product { id: Name, price: Price, fixed_percent: Portion, shares: List<Share> }
+pub data Product {
+  id: Name,
+  price: Price,
+  fixed_percent: Portion,
+  shares: List<Share>,
+  limits: Limits = Limits {},  // These apply to the change of the whole price.
+}
   where totals_hundred(fixed_percent, shares),
     "must have a fixed share and indexed shares that total exactly 100%"
 

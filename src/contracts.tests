@@ -49,3 +49,11 @@ test "an unknown term, a negative lag and a fraction of a cent are refused" {
   text = contract_json(product_json("20", "50", "30"))
   expect Contract.from_json(text.replace(good, bad)) fails json.Error { .. }
 }
+
+test "limits are read, and a misspelled one is refused" {
+  terms = `"limits": {"threshold": {"percent": 2, "counts": "excess"}, "max_rise": 12.5}, "price"`
+  text = contract_json(product_json("20", "50", "30")).replace(`"price"`, terms)
+  expect Contract.from_json(text).products[0].limits
+    == Limits { threshold: limits.Threshold { percent: 2, counts: :excess }, max_rise: 12.5 }
+  expect Contract.from_json(text.replace("max_rise", "max_raise")) fails json.Error { .. }
+}
