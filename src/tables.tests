@@ -1,0 +1,44 @@
+fn tables_of(rows: Str) -> Tables { Tables.from_csv("index,base_year,month,value\n" + rows) }
+
+fn describe(tables: Tables, index: Str, base_year: Year) -> List<Text>? {
+  chain = try tables.chain(index, base_year)
+  chain.map(series => "{series.base_year}: {series.first_month} to {series.last_month}")
+}
+
+test "unsorted rows become a chain of series for each index" {
+  tables = tables_of("""
+    wages,2025,2026-02,102.0
+    wages,2016,2025-12,140.0
+    metals,2020,2024-01,130.0
+    wages,2025,2025-12,101.0
+    wages,2016,2024-01,125.0
+    """)
+  expect describe(tables, "wages", 2016) == ["2016: 2024-01 to 2025-12", "2025: 2025-12 to 2026-02"]
+  expect describe(tables, "wages", 2025) == ["2025: 2025-12 to 2026-02"]
+  expect describe(tables, "wages", 2020) is none
+  expect describe(tables, "glass", 2020) is none
+}
+
+test "a row may be repeated, but not contradicted" {
+  row = "wages,2016,2024-01,125.0\n"
+  expect tables_of(row + row) == tables_of(row)
+  expect tables_of(row + "wages,2016,2024-01,125.1") fails Conflict { .. }
+}
+
+test "semicolons go with decimal commas" {
+  expect Tables.from_csv("index;base_year;month;value\r\nwages;2016;2024-01;125,3\r\n")
+    == tables_of("wages, 2016, 2024-01, 125.3")
+}
+
+test "a value has to be a positive number, and is never rounded" {
+  value = each("0", "-1", "", "n/a", "100.00001")
+  expect tables_of("wages,2016,2024-01,{value}") fails csv.RecordError {
+    column: "value",
+    line: 2,
+    ..,
+  }
+}
+
+test "a decimal comma between commas isn't read as a whole number" {
+  expect tables_of("wages,2016,2024-01,125,3") fails csv.ParseError { line: 2, .. }
+}
