@@ -1,0 +1,60 @@
+// Exact positive fractions of any size, so that linking and averaging round nothing.
+import big { Integer }
+
+pub type Fraction { pub readonly numerator: Integer, pub readonly denominator: Integer }
+  claim @numerator.value() > 0 and @denominator.value() > 0
+
+pub spec fn Fraction.top(self) -> Int { @numerator.value() }
+pub spec fn Fraction.bottom(self) -> Int { @denominator.value() }
+
+// Whether this fraction is exactly `top / bottom`.
+pub spec fn Fraction.equals(self, top: Int, bottom: Int) -> Bool {
+  @top() * bottom == top * @bottom()
+}
+
+// Whether `rounded` is the whole number nearest to `top / bottom`, with a half going up.
+pub spec fn is_rounding(rounded: Int, top: Int, bottom: Int) -> Bool {
+  -bottom < 2 * (rounded * bottom - top) <= bottom
+}
+
+pub fn Fraction.new(top: Int, bottom: Int = 1) -> Fraction {
+  require top > 0, bottom > 0
+  claim result.top() == top and result.bottom() == bottom
+
+  Fraction { numerator: Integer.from_int(top), denominator: Integer.from_int(bottom) }
+}
+
+pub fn Fraction.plus(self, other: Fraction) -> Fraction {
+  claim result.equals(@top() * other.bottom() + other.top() * @bottom(), @bottom() * other.bottom())
+
+  // The values of one series share a denominator, which then needn't grow as they're added up.
+  if @denominator == other.denominator {
+    return Fraction { numerator: @numerator.add(other.numerator), denominator: @denominator }
+  }
+
+  Fraction {
+    numerator: @numerator.mul(other.denominator).add(other.numerator.mul(@denominator)),
+    denominator: @denominator.mul(other.denominator),
+  }
+}
+
+pub fn Fraction.times(self, other: Fraction) -> Fraction {
+  claim result.top() == @top() * other.top() and result.bottom() == @bottom() * other.bottom()
+
+  Fraction {
+    numerator: @numerator.mul(other.numerator),
+    denominator: @denominator.mul(other.denominator),
+  }
+}
+
+pub fn Fraction.over(self, other: Fraction) -> Fraction {
+  claim result.top() == @top() * other.bottom() and result.bottom() == @bottom() * other.top()
+
+  @times(Fraction { numerator: other.denominator, denominator: other.numerator })
+}
+
+pub fn Fraction.rounded(self) -> Integer {
+  claim result.value() >= 0 and is_rounding(result.value(), @top(), @bottom())
+
+  @numerator.div_rounded(@denominator, :half_up) else panic("a denominator is positive")
+}
