@@ -1,0 +1,150 @@
+// Reads an index on the contract's base year, however often it has been rebased since.
+//
+// A series is used for as long as it's published. After that the next one takes over, scaled so
+// that the two agree in a period for which both are known.
+import time { Year, YearMonth }
+import ./fractions { Fraction }
+import ./refusals { Refusal }
+import ./tables { IndexValue, Points, Series }
+import ./underlying { Underlying }
+
+// A series averages 100 in the twelve months of its base year, by definition.
+const base_year_total: IndexValue = 1200
+
+// The period in which two series are compared: the old one's last month, or the new one's base
+// year.
+pub type Overlap = month(YearMonth) | base_year
+
+// The overlap's values total `old_points` in the old series, and `new_points` in the new one.
+pub data Link {
+  old_base_year: Year,
+  new_base_year: Year,
+  overlap: Overlap,
+  old_points: IndexValue,
+  new_points: IndexValue,
+}
+
+// One month's value as it was published, and the links that take it to the contract's base year.
+pub data Reading {
+  month: YearMonth,
+  base_year: Year,
+  published: IndexValue,
+  links: List<Link>,
+  level: Fraction,  // The exact value on the contract's base year, in the units of Points.
+}
+
+// `chain` has the series that the contract names, and then those with later base years.
+pub fn read_month(chain: [Series], month: YearMonth) -> Reading {
+  require chain.size > 0
+
+  // The value was published for this very month.
+  claim if succeeds {
+    result.month == month and any series in chain {
+      series.base_year == result.base_year and series.values.get(month) == result.published
+    }
+  }
+
+  // A new base year changes nothing about the months that the contract's own series has.
+  claim if chain[0].values.get(month) is some(value) {
+    succeeds and result.level.equals(value.units, 1)
+  }
+
+  // No link adds any movement: the result is the underlying index, in the first series' points.
+  claim every index: Underlying {
+    if succeeds and index.is_behind(chain) {
+      result.level.equals(index.level(month), index.point(chain[0]))
+    }
+  }
+
+  var current = 0, links = List<Link>(), factor = Fraction(1)
+  for next in 1..chain.size {
+    invariant 0 <= current < next
+    invariant if month <= chain[0].last_month { current == 0 and factor.equals(1, 1) }
+    invariant every index: Underlying {
+      if index.is_behind(chain) {
+        factor.equals(index.point(chain[current]), index.point(chain[0]))
+      }
+    }
+
+    if month <= chain[current].last_month { break }
+
+    // An old series is sometimes continued for longer than its successor, which then adds nothing.
+    if chain[next].last_month <= chain[current].last_month { continue }
+
+    link = link_between(chain[current], chain[next])
+    factor = factor.times(Fraction(link.old_points.units, link.new_points.units))
+    links.push(link)
+    current = next
+  }
+
+  series = chain[current]
+  published =
+    series.values.get(month) else fail Refusal.missing_value(series.index, series.base_year, month)
+  Reading {
+    month,
+    base_year: series.base_year,
+    published,
+    links,
+    level: factor.times(Fraction(published.units)),
+  }
+}
+
+fn link_between(older: Series, newer: Series) -> Link {
+  claim every index: Underlying {
+    if succeeds
+        and index.is_shown_by(older)
+        and index.is_shown_by(newer)
+        and index.is_base_of(older, newer) {
+      result.old_points.units * index.point(older) == result.new_points.units * index.point(newer)
+    }
+  }
+
+  old_base_year = older.base_year
+  new_base_year = newer.base_year
+  if newer.first_month <= older.last_month {
+    month = older.last_month
+    return Link {
+      old_base_year,
+      new_base_year,
+      overlap: :month(month),
+      old_points: link_value(older, month),
+      new_points: link_value(newer, month),
+    }
+  }
+
+  Link {
+    old_base_year,
+    new_base_year,
+    overlap: :base_year,
+    old_points: year_total(older, new_base_year),
+    new_points: base_year_total,
+  }
+}
+
+fn year_total(series: Series, year: Year) -> IndexValue {
+  claim every index: Underlying {
+    if succeeds and index.is_shown_by(series) {
+      result.units * index.point(series) == index.total_of_first(12, year)
+    }
+  }
+
+  var total: Points = 0
+  for month in 1..13 {
+    invariant total.units >= month - 1
+    invariant every index: Underlying {
+      if index.is_shown_by(series) {
+        total.units * index.point(series) == index.total_of_first(month - 1, year)
+      }
+    }
+
+    total =
+      total.checked_add(link_value(series, YearMonth { year, month })) else fail Refusal.too_large
+  }
+
+  total
+}
+
+fn link_value(series: Series, month: YearMonth) -> IndexValue {
+  series.values.get(month)
+    else fail Refusal.missing_link_value(series.index, series.base_year, month)
+}

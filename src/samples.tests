@@ -1,0 +1,30 @@
+// Helpers that several modules' tests share.
+import time { YearMonth }
+import ./tables { Series, Tables }
+
+pub fn month(text: Str) -> YearMonth { YearMonth.read(text) else panic("a test gave a bad month") }
+
+// The CSV rows of a series with one value for each month, starting with `first`.
+pub fn rows(index: Str, base_year: Int, first: Str, values: Str) -> Text {
+  var text = ""
+  for offset, value in values.words().list() {
+    at = month(first).plus_months(offset) else panic("a test ran off the calendar")
+    text.add("{index},{base_year},{at},{value}\n")
+  }
+
+  text
+}
+
+pub fn tables_with(series: [Text]) -> Tables {
+  Tables.from_csv("index,base_year,month,value\n" + series.join(""))
+}
+
+pub fn wages(base_year: Int, first: Str, values: Str) -> Text {
+  rows("wages", base_year, first, values)
+}
+
+// The wage series from base year 2015 on.
+pub fn wage_chain(series: [Text]) -> List<Series> {
+  tables = tables_with(series)
+  copy (tables.chain("wages", 2015) else panic("a test left out the first series"))
+}
