@@ -5,7 +5,8 @@ import ./amounts { Portion, Price, hundred_percent }
 import ./limits { Limits }
 
 pub type Name = Text where not it.is_blank(), "can't be blank"
-pub type MonthCount = Int where it >= 0
+pub type Lag = Int where it >= 0
+pub type MonthCount = Int where it >= 1
 
 // A part of a price that follows an index, starting on the series with this base year.
 pub data Share {
@@ -27,8 +28,9 @@ pub data Product {
 
 pub data Contract {
   name: Name,
-  base_month: YearMonth,   // The original prices belong to this month's index values.
-  lag_months: MonthCount,  // A delivery uses the indexes of this many months earlier.
+  base_month: YearMonth,           // The original prices belong to this month's index values.
+  lag_months: Lag,                 // A delivery uses the indexes of this many months earlier.
+  average_months: MonthCount = 1,  // Each index is averaged over this many months.
   products: List<Product>,
 } where has_distinct_ids(products), "can't have two products with the same id"
 

@@ -1,7 +1,9 @@
 // The reasons why a delivery may get no price.
-import time { Year, YearMonth }
+import time { Date, Year, YearMonth }
 
 pub type Refusal =
+  | before_contract(date: Date, base_month: YearMonth)
+  | before_calendar
   | missing_value(index: Text, base_year: Year, month: YearMonth)
   | missing_link_value(index: Text, base_year: Year, month: YearMonth)
   | too_large
@@ -9,6 +11,9 @@ pub type Refusal =
 pub Refusal is Shown {
   fn text(self) -> Text {
     match self {
+      :before_contract(date, base_month) =>
+        "{date} is before the contract's base month, {base_month}"
+      :before_calendar => "the months to average would begin before the year 0"
       :missing_value(index, base_year, month) =>
         "{index} ({base_year}=100) has no value for {month}"
       :missing_link_value(index, base_year, month) =>

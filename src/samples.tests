@@ -1,8 +1,9 @@
 // Helpers that several modules' tests share.
-import time { YearMonth }
+import time { Date, YearMonth }
 import ./tables { Series, Tables }
 
 pub fn month(text: Str) -> YearMonth { YearMonth.read(text) else panic("a test gave a bad month") }
+pub fn date(text: Str) -> Date { Date.read(text) else panic("a test gave a bad date") }
 
 // The CSV rows of a series with one value for each month, starting with `first`.
 pub fn rows(index: Str, base_year: Int, first: Str, values: Str) -> Text {
