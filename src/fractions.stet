@@ -12,6 +12,10 @@ pub spec fn Fraction.equals(self, top: Int, bottom: Int) -> Bool {
   @top() * bottom == top * @bottom()
 }
 
+pub spec fn Fraction.is_sum_of(self, a: Fraction, b: Fraction) -> Bool {
+  @equals(a.top() * b.bottom() + b.top() * a.bottom(), a.bottom() * b.bottom())
+}
+
 // Whether `rounded` is the whole number nearest to `top / bottom`, with a half going up.
 pub spec fn is_rounding(rounded: Int, top: Int, bottom: Int) -> Bool {
   -bottom < 2 * (rounded * bottom - top) <= bottom
@@ -25,11 +29,11 @@ pub fn Fraction.new(top: Int, bottom: Int = 1) -> Fraction {
 }
 
 pub fn Fraction.plus(self, other: Fraction) -> Fraction {
-  claim result.equals(@top() * other.bottom() + other.top() * @bottom(), @bottom() * other.bottom())
+  claim result.is_sum_of(self, other)
 
   // The values of one series share a denominator, which then needn't grow as they're added up.
   if @denominator == other.denominator {
-    return Fraction { numerator: @numerator.add(other.numerator), denominator: @denominator }
+    return Fraction { numerator: @numerator.add(other.numerator), denominator: copy @denominator }
   }
 
   Fraction {
@@ -57,4 +61,38 @@ pub fn Fraction.rounded(self) -> Integer {
   claim result.value() >= 0 and is_rounding(result.value(), @top(), @bottom())
 
   @numerator.div_rounded(@denominator, :half_up) else panic("a denominator is positive")
+}
+
+pub proof fn sums_add_tops(
+  a: Fraction,
+  b: Fraction,
+  sum: Fraction,
+  a_top: Int,
+  b_top: Int,
+  bottom: Int,
+) {
+  require a.equals(a_top, bottom), b.equals(b_top, bottom), sum.is_sum_of(a, b)
+  claim sum.equals(a_top + b_top, bottom)
+
+  prove (a.top() * b.bottom() + b.top() * a.bottom()) * bottom
+    == (a_top + b_top) * (a.bottom() * b.bottom())
+  prove (sum.top() * bottom) * (a.bottom() * b.bottom())
+    == ((a_top + b_top) * sum.bottom()) * (a.bottom() * b.bottom())
+}
+
+pub proof fn equal_fractions_round_alike(
+  rounded: Int,
+  top: Int,
+  bottom: Int,
+  other_top: Int,
+  other_bottom: Int,
+) {
+  require bottom > 0, other_bottom > 0, top * other_bottom == other_top * bottom
+  require is_rounding(rounded, top, bottom)
+  claim is_rounding(rounded, other_top, other_bottom)
+
+  prove (rounded * other_bottom - other_top) * bottom == (rounded * bottom - top) * other_bottom
+
+  mul_monotonic(2 * (rounded * bottom - top), bottom, other_bottom)
+  mul_monotonic(1 - bottom, 2 * (rounded * bottom - top), other_bottom)
 }

@@ -33,16 +33,18 @@ pub data Reading {
   level: Fraction,  // The exact value on the contract's base year, in the units of Points.
 }
 
+// Whether the tables have this value for this very month.
+pub spec fn Reading.is_published(self, chain: [Series], month: YearMonth) -> Bool {
+  @month == month and any series in chain {
+    series.base_year == @base_year and series.values.get(month) == @published
+  }
+}
+
 // `chain` has the series that the contract names, and then those with later base years.
 pub fn read_month(chain: [Series], month: YearMonth) -> Reading {
   require chain.size > 0
 
-  // The value was published for this very month.
-  claim if succeeds {
-    result.month == month and any series in chain {
-      series.base_year == result.base_year and series.values.get(month) == result.published
-    }
-  }
+  claim if succeeds { result.is_published(chain, month) }
 
   // A new base year changes nothing about the months that the contract's own series has.
   claim if chain[0].values.get(month) is some(value) {

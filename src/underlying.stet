@@ -34,3 +34,7 @@ pub spec fn Underlying.is_behind(self, chain: [Series]) -> Bool {
     every older in 0..newer { @is_base_of(chain[older], chain[newer]) }
   }
 }
+
+pub spec fn Underlying.total(self, months: [YearMonth]) -> Int {
+  months.sum(month => @level(month))
+}

@@ -1,0 +1,146 @@
+// Measures how far an index has moved between the base months and a delivery's months.
+import time { YearMonth }
+import ./amounts { Change, Percent, hundred_percent }
+import ./fractions { Fraction, is_rounding }
+import ./linking { Reading, read_month }
+import ./refusals { Refusal }
+import ./tables { Series }
+import ./underlying { Underlying }
+
+// Some months' values, and their exact mean on the contract's base year.
+pub data Average { readings: List<Reading>, level: Fraction }
+
+pub data Movement { base: Average, current: Average, change: Change }
+
+pub spec fn Average.is_read_from(self, chain: [Series], months: [YearMonth]) -> Bool {
+  @readings.size == months.size
+    and every at, reading in @readings { reading.is_published(chain, months[at]) }
+}
+
+pub spec fn Movement.is_unchanged(self) -> Bool {
+  @current.level.equals(@base.level.top(), @base.level.bottom())
+}
+
+// Whether `change` turns 100% into `top / bottom`, as nearly as a Percent can.
+pub spec fn is_ratio(change: Change, top: Int, bottom: Int) -> Bool {
+  is_rounding(hundred_percent.units + change.units, hundred_percent.units * top, bottom)
+}
+
+pub fn measure(chain: [Series], base_months: [YearMonth], months: [YearMonth]) -> Movement {
+  require chain.size > 0, base_months.size == months.size, months.size > 0
+
+  // Every month was read. None was skipped or guessed.
+  claim if succeeds {
+    result.base.is_read_from(chain, base_months) and result.current.is_read_from(chain, months)
+  }
+
+  claim if succeeds and result.is_unchanged() { result.change == 0 }
+
+  // The change is the underlying index's, in which no base year plays any part.
+  claim every index: Underlying {
+    if succeeds and index.is_behind(chain) {
+      is_ratio(result.change, index.total(months), index.total(base_months))
+    }
+  }
+
+  base = average(chain, base_months)
+  current = average(chain, months)
+  change = change_between(base.level, current.level)
+  prove every index: Underlying {
+    if index.is_behind(chain) {
+      is_ratio(change, index.total(months), index.total(base_months))
+    }
+  } by {
+    scale_cancels(
+      change,
+      base.level,
+      current.level,
+      index.total(base_months),
+      index.total(months),
+      index.point(chain[0]) * months.size,
+    )
+  }
+
+  Movement { base, current, change }
+}
+
+fn average(chain: [Series], months: [YearMonth]) -> Average {
+  require chain.size > 0, months.size > 0
+
+  claim if succeeds { result.is_read_from(chain, months) }
+  claim every index: Underlying {
+    if succeeds and index.is_behind(chain) {
+      result.level.equals(index.total(months), index.point(chain[0]) * months.size)
+    }
+  }
+
+  var readings: List<Reading> = [read_month(chain, months[0])]
+  var total = readings[0].level
+  for at in 1..months.size {
+    invariant every index: Underlying {
+      if index.is_behind(chain) {
+        total.equals(index.total(months[..at]), index.point(chain[0]))
+      }
+    }
+
+    reading = read_month(chain, months[at])
+    spec earlier = total
+    total = total.plus(reading.level)
+    prove every index: Underlying {
+      if index.is_behind(chain) {
+        total.equals(index.total(months[..at]) + index.level(months[at]), index.point(chain[0]))
+      }
+    } by {
+      fractions.sums_add_tops(
+        earlier,
+        reading.level,
+        total,
+        index.total(months[..at]),
+        index.level(months[at]),
+        index.point(chain[0]),
+      )
+    }
+
+    readings.push(reading)
+  }
+
+  Average { readings, level: total.over(Fraction(months.size)) }
+}
+
+fn change_between(base: Fraction, current: Fraction) -> Change {
+  claim if succeeds {
+    is_ratio(result, current.top() * base.bottom(), current.bottom() * base.top())
+  }
+
+  // An index that stands where it stood hasn't changed.
+  claim if current.equals(base.top(), base.bottom()) { succeeds and result == 0 }
+
+  ratio = current.over(base).times(Fraction(hundred_percent.units))
+  units = ratio.rounded().to_int() else fail Refusal.too_large
+  Percent.units(units) - hundred_percent
+}
+
+// Two means that are on the same scale have the ratio of their totals.
+proof fn scale_cancels(
+  change: Change,
+  base: Fraction,
+  current: Fraction,
+  base_total: Int,
+  total: Int,
+  scale: Int,
+) {
+  require scale > 0, base.equals(base_total, scale), current.equals(total, scale)
+  require is_ratio(change, current.top() * base.bottom(), current.bottom() * base.top())
+  claim is_ratio(change, total, base_total)
+
+  prove base_total > 0
+  prove current.top() * base.bottom() * base_total == total * (current.bottom() * base.top())
+
+  fractions.equal_fractions_round_alike(
+    hundred_percent.units + change.units,
+    hundred_percent.units * (current.top() * base.bottom()),
+    current.bottom() * base.top(),
+    hundred_percent.units * total,
+    base_total,
+  )
+}
