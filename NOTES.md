@@ -14,6 +14,7 @@
 2. If the indexes stand where they stood in the base month, the price is exactly the original price.
 3. Rebasing an index never counts as a price movement.
 4. A delivery that the supplier delayed never earns more than it would have on time.
-5. A price never moves further than its cap allows, and doesn't move within its threshold.
+5. A price never moves further than its cap allows, to the nearest cent, and doesn't move within
+   its threshold.
 6. No price rests on a guess. If an index value is missing, there's no price.
 7. The city can get the same price, to the cent, from the figures printed in the calculation.

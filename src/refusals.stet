@@ -4,6 +4,7 @@ import time { Date, Year, YearMonth }
 pub type Refusal =
   | before_contract(date: Date, base_month: YearMonth)
   | before_calendar
+  | unknown_series(index: Text, base_year: Year)
   | missing_value(index: Text, base_year: Year, month: YearMonth)
   | missing_link_value(index: Text, base_year: Year, month: YearMonth)
   | too_large
@@ -14,6 +15,7 @@ pub Refusal is Shown {
       :before_contract(date, base_month) =>
         "{date} is before the contract's base month, {base_month}"
       :before_calendar => "the months to average would begin before the year 0"
+      :unknown_series(index, base_year) => "the tables have no series {index} ({base_year}=100)"
       :missing_value(index, base_year, month) =>
         "{index} ({base_year}=100) has no value for {month}"
       :missing_link_value(index, base_year, month) =>

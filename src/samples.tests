@@ -1,5 +1,6 @@
 // Helpers that several modules' tests share.
 import time { Date, YearMonth }
+import ./contracts { Contract, Product, Share }
 import ./tables { Series, Tables }
 
 pub fn month(text: Str) -> YearMonth { YearMonth.read(text) else panic("a test gave a bad month") }
@@ -28,4 +29,26 @@ pub fn wages(base_year: Int, first: Str, values: Str) -> Text {
 pub fn wage_chain(series: [Text]) -> List<Series> {
   tables = tables_with(series)
   copy (tables.chain("wages", 2015) else panic("a test left out the first series"))
+}
+
+// It costs 1,000.00, of which 20% is fixed, 50% follows wages and 30% follows metals.
+pub fn signal_head() -> Product {
+  Product {
+    id: "head",
+    price: 1000,
+    fixed_percent: 20,
+    shares: [
+      Share { percent: 50, index: "wages", base_year: 2015 },
+      Share { percent: 30, index: "metals", base_year: 2020 },
+    ],
+  }
+}
+
+pub fn contract_for(product: Product) -> Contract {
+  Contract { name: "Signals", base_month: month("2024-01"), lag_months: 0, products: [product] }
+}
+
+// Tables for that contract, which start in its base month.
+pub fn market(wage_values: Str, metal_values: Str) -> Tables {
+  tables_with([wages(2015, "2024-01", wage_values), rows("metals", 2020, "2024-01", metal_values)])
 }

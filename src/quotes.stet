@@ -1,0 +1,135 @@
+// Works out a product's price on one date, and keeps every figure on the way there:
+//
+//     price = original price × (fixed share + Σ share × current index / base index)
+import time { Date, YearMonth }
+import ./amounts { Change, Euros, Percent, Price, hundred_percent }
+import ./contracts { Contract, Product, Share }
+import ./fractions { is_rounding }
+import ./limits { LimitedChange }
+import ./months { base_months, delivery_months }
+import ./movements { Movement, measure }
+import ./refusals { Refusal }
+import ./tables { Tables }
+
+// The factor 1, in the units of a Percent.
+const one = hundred_percent.units
+
+pub data Line { share: Share, movement: Movement, change: LimitedChange }
+
+pub data Quote { date: Date, lines: List<Line>, change: LimitedChange, unit_price: Price }
+
+pub fn quote(contract: Contract, tables: Tables, product: Product, date: Date) -> Quote {
+  // The price follows the formula, with a line for each share.
+  claim if succeeds {
+    result.date == date
+      and result.lines.size == product.shares.size
+      and (every at, line in result.lines {
+        line == line_for(
+          product.shares[at],
+          tables,
+          base_months(contract),
+          delivery_months(contract, date),
+        )
+      })
+  }
+
+  claim if succeeds {
+    is_rounding(result.change.measured.units, weighted_changes(result.lines), one)
+      and result.change == product.limits.apply(result.change.measured)
+      and is_rounding(
+        result.unit_price.units,
+        product.price.units * (one + result.change.counted.units),
+        one,
+      )
+  }
+
+  // Unchanged indexes return exactly the original price.
+  claim if succeeds and (every line in result.lines { line.movement.is_unchanged() }) {
+    result.unit_price == product.price
+  }
+
+  // The price doesn't rise unless an index did, and doesn't fall unless one did.
+  claim if succeeds and (every line in result.lines { line.movement.change <= 0 }) {
+    result.unit_price <= product.price
+  }
+
+  claim if succeeds and (every line in result.lines { line.movement.change >= 0 }) {
+    result.unit_price >= product.price
+  }
+
+  // It stays within its caps, to the nearest cent, and doesn't move within its threshold.
+  claim if succeeds and product.limits.max_rise is some(rise) {
+    (result.unit_price.units - product.price.units) * one
+      <= product.price.units * rise.units + one / 2
+  }
+
+  claim if succeeds and product.limits.max_fall is some(fall) {
+    (product.price.units - result.unit_price.units) * one
+      <= product.price.units * fall.units + one / 2
+  }
+
+  claim if succeeds and product.limits.threshold is some(threshold) {
+    result.change.measured.abs() > threshold.percent or result.unit_price == product.price
+  }
+
+  base = base_months(contract)
+  current = delivery_months(contract, date)
+  lines = product.shares.map(share => line_for(share, tables, base, current))
+  change = product.limits.apply(total_change(product, lines))
+  unit_price = adjusted(product.price, change.counted)
+  Quote { date, lines, change, unit_price }
+}
+
+fn line_for(share: Share, tables: Tables, base: [YearMonth], current: [YearMonth]) -> Line {
+  claim if succeeds {
+    result.share == share
+      and tables.chain(share.index, share.base_year) is some(chain)
+      and result.movement == measure(chain, base, current)
+      and result.change == share.limits.apply(result.movement.change)
+  }
+
+  chain = tables.chain(share.index, share.base_year)
+    else fail Refusal.unknown_series(share.index, share.base_year)
+  movement = measure(chain, base, current)
+  change = share.limits.apply(movement.change)
+  Line { share, movement, change }
+}
+
+// What a change multiplies by, in millionths.
+pub fn factor(change: Change) -> i128 { i128(one) + change.units }
+
+// The share times its factor, exactly. It's a percentage with ten decimal places.
+pub fn Line.weighted(self) -> i128 { factor(@change.counted) * @share.percent.units }
+
+pub spec fn weighted_changes(lines: [Line]) -> Int {
+  lines.sum(line => line.share.percent.units * line.change.counted.units)
+}
+
+fn total_change(product: Product, lines: [Line]) -> Change {
+  proved require lines.size == product.shares.size,
+    every at, line in lines { line.share == product.shares[at] }
+
+  // The fixed share drops out of this only because the shares total 100%.
+  claim is_rounding(result.units, weighted_changes(lines), one)
+  claim if (every line in lines { line.change.counted <= 0 }) { result <= 0 }
+  claim if (every line in lines { line.change.counted >= 0 }) { result >= 0 }
+
+  total = factor(0) * product.fixed_percent.units + lines.sum(line => line.weighted())
+
+  // This is a weighted mean of changes that each fit in a Percent, so it fits too.
+  Percent.units(Int(round_millionths(total) - one))
+}
+
+fn adjusted(price: Price, change: Change) -> Price {
+  claim if succeeds {
+    is_rounding(result.units, price.units * (one + change.units), one)
+  }
+
+  Euros.units(Int.of(round_millionths(factor(change) * price.units)) else fail Refusal.too_large)
+}
+
+fn round_millionths(millionths: i128) -> i128 {
+  require millionths >= 0
+
+  (millionths + one / 2) / one
+}
