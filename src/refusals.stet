@@ -2,6 +2,7 @@
 import time { Date, Year, YearMonth }
 
 pub type Refusal =
+  | unknown_product(id: Text)
   | before_contract(date: Date, base_month: YearMonth)
   | before_calendar
   | unknown_series(index: Text, base_year: Year)
@@ -12,6 +13,7 @@ pub type Refusal =
 pub Refusal is Shown {
   fn text(self) -> Text {
     match self {
+      :unknown_product(id) => "the contract has no product {id}"
       :before_contract(date, base_month) =>
         "{date} is before the contract's base month, {base_month}"
       :before_calendar => "the months to average would begin before the year 0"

@@ -1,0 +1,71 @@
+// The library's entry point: what a delivery costs, and why.
+import time { Date }
+import ./amounts { Euros, Price }
+import ./contracts { Contract, Product }
+import ./quotes { Quote, quote }
+import ./refusals { Refusal }
+import ./tables { Tables }
+
+pub type Quantity = Int where it >= 1
+
+pub data Delivery {
+  product_id: Text,
+  quantity: Quantity,
+  due: Date,
+  delivered: Date,
+  is_delay_excused: Bool = false,  // The city or force majeure caused the delay.
+}
+
+pub data Invoice {
+  product: Product,
+  delivery: Delivery,
+  as_delivered: Quote,
+  as_due: Quote?,  // This is only worked out if the supplier was late.
+  unit_price: Price,
+  total: Price,
+}
+
+pub fn Delivery.is_late(self) -> Bool { @delivered > @due }
+
+pub fn invoice(contract: Contract, tables: Tables, delivery: Delivery) -> Invoice {
+  claim if succeeds {
+    contract.products.has(result.product)
+      and result.product.id == delivery.product_id
+      and result.total.units == result.unit_price.units * delivery.quantity
+  }
+
+  // A late supplier gets the lower of the two dates' prices. Otherwise the delivery date decides.
+  claim if succeeds {
+    actual = quote(contract, tables, result.product, delivery.delivered).unit_price
+    result.unit_price
+      == if delivery.delivered > delivery.due and not delivery.is_delay_excused {
+        min(actual, quote(contract, tables, result.product, delivery.due).unit_price)
+      } else {
+        actual
+      }
+  }
+
+  product = contract.products.first_where(product => product.id == delivery.product_id)
+    else fail Refusal.unknown_product(delivery.product_id)
+  as_delivered = quote(contract, tables, product, delivery.delivered)
+  as_due: Quote? = if delivery.is_late() and not delivery.is_delay_excused {
+    quote(contract, tables, product, delivery.due)
+  } else {
+    none
+  }
+
+  var unit_price = as_delivered.unit_price
+  if as_due is some(on_time) { unit_price = min(unit_price, on_time.unit_price) }
+  cents = unit_price.units.checked_mul(delivery.quantity) else fail Refusal.too_large
+  Invoice { product, delivery, as_delivered, as_due, unit_price, total: Euros.units(cents) }
+}
+
+pub proof fn a_delay_never_pays(contract: Contract, tables: Tables, late: Delivery) {
+  require late.delivered > late.due, not late.is_delay_excused
+
+  claim if invoice(contract, tables, late) returns delayed {
+    if invoice(contract, tables, Delivery { ..late, delivered: late.due }) returns punctual {
+      delayed.total <= punctual.total
+    }
+  }
+}
