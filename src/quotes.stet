@@ -101,6 +101,11 @@ pub fn factor(change: Change) -> i128 { i128(one) + change.units }
 // The share times its factor, exactly. It's a percentage with ten decimal places.
 pub fn Line.weighted(self) -> i128 { factor(@change.counted) * @share.percent.units }
 
+// The same for the whole price, including its fixed share.
+pub fn weighted_total(product: Product, lines: [Line]) -> i128 {
+  factor(0) * product.fixed_percent.units + lines.sum(line => line.weighted())
+}
+
 pub spec fn weighted_changes(lines: [Line]) -> Int {
   lines.sum(line => line.share.percent.units * line.change.counted.units)
 }
@@ -114,10 +119,8 @@ fn total_change(product: Product, lines: [Line]) -> Change {
   claim if (every line in lines { line.change.counted <= 0 }) { result <= 0 }
   claim if (every line in lines { line.change.counted >= 0 }) { result >= 0 }
 
-  total = factor(0) * product.fixed_percent.units + lines.sum(line => line.weighted())
-
   // This is a weighted mean of changes that each fit in a Percent, so it fits too.
-  Percent.units(Int(round_millionths(total) - one))
+  Percent.units(Int(round_millionths(weighted_total(product, lines)) - one))
 }
 
 fn adjusted(price: Price, change: Change) -> Price {

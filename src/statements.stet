@@ -1,0 +1,182 @@
+// Writes out an invoice's calculation, so that the city can repeat it from the published indexes.
+import printf { replace_control_chars }
+import time { Year }
+import unicode { Align, format_table }
+import ./amounts { Change, Percent }
+import ./contracts { Contract, Product }
+import ./fractions { Fraction }
+import ./invoices { Delivery, Invoice }
+import ./limits { LimitedChange, Limits }
+import ./linking { Link, Reading }
+import ./movements { Average }
+import ./quotes { Line, Quote, factor }
+import ./tables { Points }
+
+const rounding_note = """
+  Levels after ≈ are shown to 4 places, but are used unrounded. Factors are rounded
+  to 6 places and prices to the cent, with a half going up. Prices are before VAT.
+  """
+
+pub fn statement(contract: Contract, invoice: Invoice) -> Text {
+  var sections: List<Text> = [heading(contract, invoice.delivery)]
+  sections += quote_sections("delivery date", invoice.product, invoice.as_delivered)
+  if invoice.as_due is some(as_due) {
+    sections += quote_sections("due date", invoice.product, as_due)
+    sections.push("The supplier was late, so the lower of the two prices applies.\n")
+  }
+
+  sections.push(
+    "Invoice: {invoice.delivery.quantity} × EUR {invoice.unit_price} = EUR {invoice.total}\n"
+  )
+  sections.push("{rounding_note}\n")
+  sections.join("\n")
+}
+
+fn heading(contract: Contract, delivery: Delivery) -> Text {
+  delay = if not delivery.is_late() {
+    ""
+  } else if delivery.is_delay_excused {
+    ", after an excused delay"
+  } else {
+    ", delayed by the supplier"
+  }
+
+  format_table(
+    [
+      ["Contract", contract.name],
+      ["Base month", "{contract.base_month}"],
+      ["Index lag", contract.lag_months.with_noun("month", "months")],
+      ["Product", delivery.product_id],
+      ["Due", "{delivery.due}"],
+      ["Delivered", "{delivery.delivered}{delay}"],
+    ],
+    [],
+  )
+}
+
+fn quote_sections(occasion: Str, product: Product, quote: Quote) -> List<Text> {
+  var sections: List<Text> = ["Price on the {occasion}, {quote.date}\n"]
+  sections += quote.lines.map(index_section)
+  sections.push(shares_section(product, quote.lines))
+  sections.push(price_section(product, quote))
+  sections
+}
+
+fn index_section(line: Line) -> Text {
+  // The latest month has every link that the earlier ones have.
+  latest = line.movement.current.readings.last() else panic("an average has at least one month")
+  rows = latest.links.map(link_row)
+    + average_rows("Base", line.movement.base)
+    + average_rows("Current", line.movement.current)
+    + change_rows("current / base", line.share.limits, line.change)
+  "  Index {replace_control_chars(line.share.index)} {base(line.share.base_year)}\n"
+    + indented(4, rows)
+}
+
+fn link_row(link: Link) -> List<Text> {
+  period = match link.overlap {
+    :month(month) => "{month}"
+    :base_year => "sum of {link.new_base_year}"
+  }
+
+  [
+    "Link {period}",
+    "{points(link.old_points)} {base(link.old_base_year)} = {points(link.new_points)} {base(link.new_base_year)}",
+  ]
+}
+
+fn average_rows(label: Str, average: Average) -> List<List<Text>> {
+  var rows = List<List<Text>>()
+  for reading in average.readings {
+    rows.push(["{label} {reading.month}", linked_value(reading)])
+  }
+
+  if average.readings.size > 1 { rows.push(["{label} mean", roughly(average.level)]) }
+  rows
+}
+
+fn linked_value(reading: Reading) -> Text {
+  if reading.links.is_empty() { return points(reading.published) }
+  factors =
+    reading.links.reversed().map(link => "× {points(link.old_points)} / {points(link.new_points)}")
+  "{points(reading.published)} {base(reading.base_year)} {factors.join(" ")} {roughly(reading.level)}"
+}
+
+fn change_rows(source: Str, limits: Limits, change: LimitedChange) -> List<List<Text>> {
+  var rows: List<List<Text>> = [
+    ["Change", "{signed(change.measured)} ({source} = {factor_text(change.measured)})"],
+  ]
+  if limits.threshold is some(threshold) {
+    outcome = match threshold.counts {
+      _ if change.after_threshold == 0 => "not exceeded"
+      :whole => "exceeded, so the whole change counts"
+      :excess => "exceeded, so the excess counts"
+    }
+
+    rows.push([
+      "After threshold",
+      "{signed(change.after_threshold)} ({percent(threshold.percent)} {outcome})",
+    ])
+  }
+
+  var caps = List<Text>()
+  if limits.max_rise is some(rise) { caps.push("{percent(rise)} up") }
+  if limits.max_fall is some(fall) { caps.push("{percent(fall)} down") }
+  if not caps.is_empty() {
+    rows.push(["After cap", "{signed(change.counted)} (at most {caps.join(" or ")})"])
+  }
+
+  rows
+}
+
+fn shares_section(product: Product, lines: [Line]) -> Text {
+  var rows: List<List<Text>> = [
+    ["Share", "Percent", "Factor", "Weighted"],
+    ["fixed", percent(product.fixed_percent), factor_text(0), percent(product.fixed_percent)],
+  ]
+  for line in lines {
+    rows.push([
+      line.share.index,
+      percent(line.share.percent),
+      factor_text(line.change.counted),
+      weighted_text(line.weighted()),
+    ])
+  }
+
+  rows.push(["Total", "100%", "", weighted_text(quotes.weighted_total(product, lines))])
+  indented(2, rows, [:left, :right])
+}
+
+fn price_section(product: Product, quote: Quote) -> Text {
+  var rows = change_rows("weighted total", product.limits, quote.change)
+  rows.push([
+    "Unit price",
+    "EUR {product.price} × {factor_text(quote.change.counted)} = EUR {quote.unit_price}",
+  ])
+  indented(2, rows)
+}
+
+fn indented(spaces: Size, rows: [List<Text>], alignments: [Align] = []) -> Text {
+  format_table(rows, alignments).lines().map(line => "{" ".repeat(spaces)}{line}\n").join("")
+}
+
+fn base(year: Year) -> Text { "({year}=100)" }
+fn points(value: Points) -> Text { value.text().without_trailing_zeros() }
+fn percent(value: Percent) -> Text { "{value.text().without_trailing_zeros()}%" }
+
+fn signed(change: Change) -> Text {
+  if change > 0 { "+{change}%" } else { "{change}%" }
+}
+
+fn roughly(level: Fraction) -> Text { "≈ {with_places("{level.rounded()}", 4)}" }
+fn factor_text(change: Change) -> Text { with_places("{factor(change)}", 6) }
+
+fn weighted_text(weighted: i128) -> Text {
+  "{with_places("{weighted}", 10).without_trailing_zeros()}%"
+}
+
+// Puts a decimal point into a number's digits. These figures may be too large for a Decimal.
+fn with_places(digits: Str, places: Size) -> Text {
+  padded = digits.pad_start(places + 1, '0')
+  "{padded.first_bytes(padded.size - places)}.{padded.last_bytes(places)}"
+}

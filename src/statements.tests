@@ -1,0 +1,57 @@
+import ./samples { contract_for, date, market, rows, signal_head, tables_with, wages }
+import ./tables { Tables }
+
+const demo_contract: Str = embed "../demo/contract.json"
+const demo_indexes: Str = embed "../demo/indexes.csv"
+const demo_statement: Str = embed "../demo/late-delivery.txt"
+
+fn written(contract: Contract, tables: Tables, delivery: Delivery) -> Text {
+  statement(contract, invoices.invoice(contract, tables, delivery))
+}
+
+fn one_head(on: Str) -> Delivery {
+  Delivery { product_id: "head", quantity: 1, due: date(on), delivered: date(on) }
+}
+
+test "a late delivery shows both prices, both kinds of link, and the limits" {
+  delivery = Delivery {
+    product_id: "signal-head",
+    quantity: 24,
+    due: date("2026-02-27"),
+    delivered: date("2026-04-14"),
+  }
+
+  expect written(Contract.from_json(demo_contract), Tables.from_csv(demo_indexes), delivery)
+    == demo_statement
+}
+
+test "an average shows each month with its own links" {
+  contract = Contract { ..contract_for(signal_head()), average_months: 2 }
+  tables = tables_with([
+    wages(2015, "2023-12", "149 150"),
+    wages(2020, "2024-01", "120 114"),
+    wages(2023, "2024-02", "95 90"),
+    rows("metals", 2020, "2023-12", "100 100 100 100"),
+  ])
+  expected = """
+    Link 2024-01     150 (2015=100) = 120 (2020=100)
+    Link 2024-02     114 (2020=100) = 95 (2023=100)
+    Base 2023-12     149
+    Base 2024-01     150
+    Base mean        ≈ 149.5000
+    Current 2024-02  114 (2020=100) × 150 / 120 ≈ 142.5000
+    Current 2024-03  90 (2023=100) × 114 / 95 × 150 / 120 ≈ 135.0000
+    Current mean     ≈ 138.7500
+    Change           -7.1906% (current / base = 0.928094)
+    """
+  expect written(contract, tables, one_head("2024-03-01"))
+    .replace("\n    ", "\n")
+    .contains(expected)
+}
+
+test "a name can't forge a line" {
+  contract = Contract { ..contract_for(signal_head()), name: "Signals\nInvoice: free" }
+  text = written(contract, market("100", "100"), one_head("2024-01-01"))
+  expect text.lines().filter(line => line.starts_with("Invoice"))
+    == ["Invoice: 1 × EUR 1000.00 = EUR 1000.00"]
+}
