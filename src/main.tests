@@ -1,0 +1,74 @@
+// These tests run the real main on a simulated machine.
+import server/scenarios { CommandResult, run_command, write_file }
+
+const demo_contract: Str = embed "../demo/contract.json"
+const demo_indexes: Str = embed "../demo/indexes.csv"
+const demo_statement: Str = embed "../demo/late-delivery.txt"
+
+fn with_demo(scene: fn()) {
+  scenarios.run(
+    main,
+    autostart: false,
+    files: [("c.json", demo_contract), ("i.csv", demo_indexes)],
+    scene,
+  )
+}
+
+fn price(arguments: Str) -> CommandResult { run_command("c.json i.csv {arguments}") }
+
+fn stopped(exit_code: u8, message: Str) -> CommandResult {
+  CommandResult { exit_code, stderr: "indexed-price: {message}\n" }
+}
+
+test "a delivery that's late, excused or on time" with scenarios {
+  with_demo(() => {
+    late = "signal-head 2026-04-14 --due 2026-02-27 --quantity 24"
+    expect price(late) == CommandResult { stdout: demo_statement }
+    expect price("{late} --excused").stdout.contains("Invoice: 24 × EUR 1342.10 = EUR 32210.40\n")
+
+    // 35% × 8.7364% + 50% × -2.0239% is 2.0458%, of which all but 1% counts.
+    expect price("controller 2026-04-14").stdout
+      .contains("Invoice: 1 × EUR 8487.85 = EUR 8487.85\n")
+  })
+}
+
+test "a delivery that can't be priced exits with 1" with scenarios {
+  with_demo(() => {
+    expect price("pole 2026-04-14") == stopped(1, "the contract has no product pole")
+    expect price("controller 2026-05-01") == stopped(1, "wages (2025=100) has no value for 2026-03")
+    expect price("controller 2024-02-29")
+      == stopped(1, "2024-02-29 is before the contract's base month, 2024-03")
+
+    write_file("i.csv", demo_indexes.replace("metals,2020,2025-07,138.3\n", ""))
+    expect price("signal-head 2026-04-14") == stopped(
+      1,
+      "metals (2020=100) has no value for 2025-07, which is needed to link two base years",
+    )
+  })
+}
+
+test "a bad file exits with 2, and says what's wrong" with scenarios {
+  with_demo(() => {
+    expect run_command("x.json i.csv controller 2026-04-14")
+      == stopped(2, `contract: "x.json": no such file or folder`)
+
+    write_file("i.csv", demo_indexes + "wages,2016,2024-03,128.5\n")
+    expect price("controller 2026-04-14")
+      == stopped(2, "index tables: wages (2016=100) has two different values for 2024-03")
+
+    write_file("c.json", demo_contract.replace(`"percent": 35`, `"percent": 34.99`))
+    expect price("controller 2026-04-14") == stopped(
+      2,
+      `contract: "products[1]": must have a fixed share and indexed shares that total exactly 100%`,
+    )
+  })
+}
+
+test "a bad command line exits with 2" with scenarios {
+  with_demo(() => {
+    for arguments in ["controller", "controller 2026-02-30", "controller 2026-04-14 --quantity 0"] {
+      outcome = price(arguments)
+      expect outcome.exit_code == 2 and outcome.stdout == ""
+    }
+  })
+}
