@@ -55,3 +55,18 @@ test "a name can't forge a line" {
   expect text.lines().filter(line => line.starts_with("Invoice"))
     == ["Invoice: 1 × EUR 1000.00 = EUR 1000.00"]
 }
+
+test "any figures give a statement or a refusal, and never a panic" (
+  values: [tables.IndexValue; 4],
+  price: amounts.Price,
+  limits: Limits,
+) {
+  contract = contract_for(Product { ..signal_head(), price, limits })
+  published = tables_with([
+    wages(2015, "2024-01", "{values[0]} {values[1]}"),
+    wages(2020, "2024-02", "{values[2]} {values[3]}"),
+    rows("metals", 2020, "2024-01", "{values[1]} {values[2]} {values[3]}"),
+  ])
+  text = written(contract, published, one_head("2024-03-01")) catch :too_large { return }
+  expect text.contains("Invoice: 1 × EUR ")
+}
