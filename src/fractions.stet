@@ -31,9 +31,12 @@ pub fn Fraction.new(top: Int, bottom: Int = 1) -> Fraction {
 pub fn Fraction.plus(self, other: Fraction) -> Fraction {
   claim result.is_sum_of(self, other)
 
-  // The values of one series share a denominator, which then needn't grow as they're added up.
-  if @denominator == other.denominator {
-    return Fraction { numerator: @numerator.add(other.numerator), denominator: copy @denominator }
+  // A later month's denominator is a multiple of an earlier one's. Without this case, the digits of
+  // a long average would pile up.
+  if other.denominator.div_rem_floor(@denominator) is some(division)
+      and division.remainder.is_zero() {
+    numerator = @numerator.mul(division.quotient).add(other.numerator)
+    return Fraction { numerator, denominator: other.denominator }
   }
 
   Fraction {

@@ -5,6 +5,7 @@ fn thousandths(fraction: Fraction) -> Int? { fraction.times(Fraction(1000)).roun
 test "sums and quotients" {
   expect thousandths(Fraction(1, 3).plus(Fraction(1, 3))) == 667
   expect thousandths(Fraction(1, 3).plus(Fraction(1, 6))) == 500
+  expect thousandths(Fraction(1, 3).plus(Fraction(1, 4))) == 583
   expect thousandths(Fraction(1, 3).over(Fraction(8, 3))) == 125
 }
 
