@@ -18,3 +18,18 @@
    its threshold.
 6. No price rests on a guess. If an index value is missing, there's no price.
 7. The city can get the same price, to the cent, from the figures printed in the calculation.
+
+## Other rules that a user would notice
+- Links and means are exact. Each index's factor and the weighted total are rounded to six places
+  before their limits apply, so a change of 2.00004% doesn't exceed a threshold of 2%.
+- The unit price is rounded to the cent, with a half going up, and then multiplied by the quantity.
+- Percentages and index values have at most four decimal places, and prices two. More are refused.
+- The lag never reaches back past the base month, so the first deliveries get the original price.
+- A date before the base month can't be priced, and that includes a late supplier's due date.
+- An early delivery is priced on the day that it's delivered.
+- If a delay was only partly the supplier's fault, the caller moves the due date by the rest.
+- A late supplier's delivery has no price until the indexes for both dates are in the tables.
+- A row of the tables may be repeated, but two different values for one month are refused.
+- A series that ends no later than its predecessor is passed over.
+- A series older than the one that the contract names is never used.
+- Adding later months to an old series moves its link, so keep the tables that an invoice used.
