@@ -77,8 +77,6 @@ pub proof fn sums_add_tops(
   require a.equals(a_top, bottom), b.equals(b_top, bottom), sum.is_sum_of(a, b)
   claim sum.equals(a_top + b_top, bottom)
 
-  prove (a.top() * b.bottom() + b.top() * a.bottom()) * bottom
-    == (a_top + b_top) * (a.bottom() * b.bottom())
   prove (sum.top() * bottom) * (a.bottom() * b.bottom())
     == ((a_top + b_top) * sum.bottom()) * (a.bottom() * b.bottom())
 }
@@ -93,9 +91,4 @@ pub proof fn equal_fractions_round_alike(
   require bottom > 0, other_bottom > 0, top * other_bottom == other_top * bottom
   require is_rounding(rounded, top, bottom)
   claim is_rounding(rounded, other_top, other_bottom)
-
-  prove (rounded * other_bottom - other_top) * bottom == (rounded * bottom - top) * other_bottom
-
-  mul_monotonic(2 * (rounded * bottom - top), bottom, other_bottom)
-  mul_monotonic(1 - bottom, 2 * (rounded * bottom - top), other_bottom)
 }

@@ -132,7 +132,6 @@ fn year_total(series: Series, year: Year) -> IndexValue {
 
   var total: Points = 0
   for month in 1..13 {
-    invariant total.units >= month - 1
     invariant every index: Underlying {
       if index.is_shown_by(series) {
         total.units * index.point(series) == index.total_of_first(month - 1, year)

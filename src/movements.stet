@@ -133,9 +133,6 @@ proof fn scale_cancels(
   require is_ratio(change, current.top() * base.bottom(), current.bottom() * base.top())
   claim is_ratio(change, total, base_total)
 
-  prove base_total > 0
-  prove current.top() * base.bottom() * base_total == total * (current.bottom() * base.top())
-
   fractions.equal_fractions_round_alike(
     hundred_percent.units + change.units,
     hundred_percent.units * (current.top() * base.bottom()),
