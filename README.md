@@ -87,6 +87,7 @@ Proved for every input that gets a price:
 Checked whenever a product is read or built: its shares total exactly 100%. A file that breaks this
 is refused, and code that builds such a product panics.
 
-Only tested: reading the two files and sorting the rows into series, that complete data does get a
-price, the printed calculation, and the command. Prices are compared with a plain model under random
-rebasing, and test/audit.py recomputes 500 printed calculations from their own figures.
+Only tested: reading the two files and finding an index's series in them, linking and averaging where
+overlapping series disagree, that complete data does get a price, the printed calculation, and the
+command. Prices are compared with a plain model under random rebasing, and test/audit.py recomputes
+500 printed calculations from their own figures.

@@ -34,6 +34,10 @@ pub fn measure(chain: [Series], base_months: [YearMonth], months: [YearMonth]) -
     result.base.is_read_from(chain, base_months) and result.current.is_read_from(chain, months)
   }
 
+  claim if succeeds {
+    result.change == change_between(result.base.level, result.current.level)
+  }
+
   claim if succeeds and result.is_unchanged() { result.change == 0 }
 
   // The change is the underlying index's, in which no base year plays any part.
