@@ -45,6 +45,22 @@ pub fn invoice(contract: Contract, tables: Tables, delivery: Delivery) -> Invoic
       }
   }
 
+  // The calculation that the city gets is of this delivery, and of the price that's billed.
+  claim if succeeds {
+    result.delivery == delivery
+      and result.as_delivered == quote(contract, tables, result.product, delivery.delivered)
+  }
+
+  claim if succeeds {
+    if delivery.delivered > delivery.due and not delivery.is_delay_excused {
+      result.as_due is some(as_due)
+        and as_due == quote(contract, tables, result.product, delivery.due)
+        and result.unit_price == min(result.as_delivered.unit_price, as_due.unit_price)
+    } else {
+      result.as_due is none and result.unit_price == result.as_delivered.unit_price
+    }
+  }
+
   product = contract.products.first_where(product => product.id == delivery.product_id)
     else fail Refusal.unknown_product(delivery.product_id)
   as_delivered = quote(contract, tables, product, delivery.delivered)
