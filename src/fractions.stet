@@ -1,11 +1,13 @@
 // Exact positive fractions of any size, so that linking and averaging round nothing.
 import big { Integer }
+import ./ratios { Ratio }
 
 pub type Fraction { pub readonly numerator: Integer, pub readonly denominator: Integer }
   claim @numerator.value() > 0 and @denominator.value() > 0
 
 pub spec fn Fraction.top(self) -> Int { @numerator.value() }
 pub spec fn Fraction.bottom(self) -> Int { @denominator.value() }
+pub spec fn Fraction.ratio(self) -> Ratio { Ratio { top: @top(), bottom: @bottom() } }
 
 // Whether this fraction is exactly `top / bottom`.
 pub spec fn Fraction.equals(self, top: Int, bottom: Int) -> Bool {

@@ -4,6 +4,8 @@
 // that the two agree in a period for which both are known.
 import time { Year, YearMonth }
 import ./fractions { Fraction }
+import ./levels { linked_level, link_ratio, overlap, predecessor, scale, source, total_of_first }
+import ./ratios { Ratio }
 import ./refusals { Refusal }
 import ./tables { IndexValue, Points, Series }
 import ./underlying { Underlying }
@@ -40,11 +42,49 @@ pub spec fn Reading.is_published(self, chain: [Series], month: YearMonth) -> Boo
   }
 }
 
+pub spec fn Link.joins(self, older: Series, newer: Series) -> Bool {
+  @old_base_year == older.base_year
+    and @new_base_year == newer.base_year
+    and @overlap
+      == (if overlap(older, newer) { Overlap.month(older.last_month) } else { Overlap.base_year })
+    and Ratio { top: @old_points.units, bottom: @new_points.units } == link_ratio(older, newer)
+}
+
+// Whether these are the links from the chain's first series to the one at this position.
+pub spec fn lead_to(links: [Link], chain: [Series], at: Int) -> Bool {
+  require 0 <= at < chain.size
+
+  last = links.last() else return at == 0
+  at > 0
+    and last.joins(chain[predecessor(chain, at)], chain[at])
+    and lead_to(links[..links.size - 1], chain, predecessor(chain, at))
+}
+
+pub spec fn product_of(links: [Link]) -> Ratio {
+  last = links.last() else return Ratio { top: 1, bottom: 1 }
+  product_of(links[..links.size - 1]).times(last.old_points.units, last.new_points.units)
+}
+
 // `chain` has the series that the contract names, and then those with later base years.
 pub fn read_month(chain: [Series], month: YearMonth) -> Reading {
   require chain.size > 0
 
   claim if succeeds { result.is_published(chain, month) }
+
+  // Whatever the values are, the month is read from the first series that reaches it, and has a
+  // link for each series that took over on the way there.
+  claim if succeeds {
+    source(chain, month) is some(at)
+      and result.base_year == chain[at].base_year
+      and chain[at].values.get(month) == result.published
+      and lead_to(result.links, chain, at)
+  }
+
+  // Its level is its published value times those links.
+  claim if succeeds {
+    result.level.ratio() == product_of(result.links).times(result.published.units, 1)
+      and result.level.ratio() == linked_level(chain, month)
+  }
 
   // A new base year changes nothing about the months that the contract's own series has.
   claim if chain[0].values.get(month) is some(value) {
@@ -60,7 +100,10 @@ pub fn read_month(chain: [Series], month: YearMonth) -> Reading {
 
   var current = 0, links = List<Link>(), factor = Fraction(1)
   for next in 1..chain.size {
-    invariant 0 <= current < next
+    invariant 0 <= current < next and current == predecessor(chain, next)
+    invariant every earlier in 0..current { chain[earlier].last_month < month }
+    invariant lead_to(links, chain, current)
+    invariant factor.ratio() == product_of(links) and factor.ratio() == scale(chain, current)
     invariant if month <= chain[0].last_month { current == 0 and factor.equals(1, 1) }
     invariant every index: Underlying {
       if index.is_behind(chain) {
@@ -92,6 +135,7 @@ pub fn read_month(chain: [Series], month: YearMonth) -> Reading {
 }
 
 fn link_between(older: Series, newer: Series) -> Link {
+  claim if succeeds { result.joins(older, newer) }
   claim every index: Underlying {
     if succeeds
         and index.is_shown_by(older)
@@ -124,6 +168,7 @@ fn link_between(older: Series, newer: Series) -> Link {
 }
 
 fn year_total(series: Series, year: Year) -> IndexValue {
+  claim if succeeds { result.units == total_of_first(12, series, year) }
   claim every index: Underlying {
     if succeeds and index.is_shown_by(series) {
       result.units * index.point(series) == index.total_of_first(12, year)
@@ -132,6 +177,7 @@ fn year_total(series: Series, year: Year) -> IndexValue {
 
   var total: Points = 0
   for month in 1..13 {
+    invariant total.units == total_of_first(month - 1, series, year)
     invariant every index: Underlying {
       if index.is_shown_by(series) {
         total.units * index.point(series) == index.total_of_first(month - 1, year)

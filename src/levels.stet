@@ -1,0 +1,63 @@
+// What the published values say of an index, for claims. Nothing here runs.
+//
+// These terms assume nothing about the values, so they also cover series that are rounded, and that
+// disagree where they overlap. A series is named by its position in a chain.
+import time { Year, YearMonth }
+import ./ratios { Ratio }
+import ./tables { Points, Series }
+
+// A month's value in the units of Points, or 0 if there's none.
+pub spec fn points(series: Series, month: YearMonth) -> Int {
+  if series.values.get(month) is some(value) { value.units } else { 0 }
+}
+
+pub spec fn total_of_first(months: Int, series: Series, year: Year) -> Int {
+  if not (1 <= months <= 12) { return 0 }
+  total_of_first(months - 1, series, year) + points(series, YearMonth { year, month: months })
+}
+
+// The series that a month is read from, which is the first that hasn't ended by then.
+pub spec fn source(chain: [Series], month: YearMonth) -> Int? {
+  chain.find_where(series => month <= series.last_month)
+}
+
+// The series that this one takes over from. Of those before it, that's the first to end last.
+pub spec fn predecessor(chain: [Series], at: Int) -> Int {
+  require 0 < at <= chain.size
+
+  claim 0 <= result < at
+  claim every other in 0..at { chain[other].last_month <= chain[result].last_month }
+  claim every other in 0..result { chain[other].last_month < chain[result].last_month }
+
+  if at == 1 { return 0 }
+  earlier = predecessor(chain, at - 1)
+  if chain[at - 1].last_month > chain[earlier].last_month { at - 1 } else { earlier }
+}
+
+pub spec fn overlap(older: Series, newer: Series) -> Bool { newer.first_month <= older.last_month }
+
+// How many of the older series' points stand for how many of the newer one's.
+pub spec fn link_ratio(older: Series, newer: Series) -> Ratio {
+  if overlap(older, newer) {
+    Ratio { top: points(older, older.last_month), bottom: points(newer, older.last_month) }
+  } else {
+    Ratio { top: total_of_first(12, older, newer.base_year), bottom: 12 * Points(100).units }
+  }
+}
+
+// The product of the links that take this series to the first one's base year.
+pub spec fn scale(chain: [Series], at: Int) -> Ratio {
+  require 0 <= at < chain.size
+  decreases at
+
+  if at == 0 { return Ratio { top: 1, bottom: 1 } }
+  older = predecessor(chain, at)
+  link = link_ratio(chain[older], chain[at])
+  scale(chain, older).times(link.top, link.bottom)
+}
+
+// A month's value on the first series' base year.
+pub spec fn linked_level(chain: [Series], month: YearMonth) -> Ratio {
+  at = source(chain, month) else return Ratio { top: 0, bottom: 1 }
+  scale(chain, at).times(points(chain[at], month), 1)
+}
