@@ -3,7 +3,7 @@
 // These terms assume nothing about the values, so they also cover series that are rounded, and that
 // disagree where they overlap. A series is named by its position in a chain.
 import time { Year, YearMonth }
-import ./ratios { Ratio }
+import ./ratios { Ratio, mean_of }
 import ./tables { Points, Series }
 
 // A month's value in the units of Points, or 0 if there's none.
@@ -60,4 +60,14 @@ pub spec fn scale(chain: [Series], at: Int) -> Ratio {
 pub spec fn linked_level(chain: [Series], month: YearMonth) -> Ratio {
   at = source(chain, month) else return Ratio { top: 0, bottom: 1 }
   scale(chain, at).times(points(chain[at], month), 1)
+}
+
+pub spec fn mean_level(chain: [Series], months: [YearMonth]) -> Ratio {
+  mean_of(months.map(month => linked_level(chain, month)))
+}
+
+// The current index over the base index.
+pub spec fn growth(chain: [Series], base: [YearMonth], current: [YearMonth]) -> Ratio {
+  then = mean_level(chain, base)
+  mean_level(chain, current).times(then.bottom, then.top)
 }

@@ -2,7 +2,9 @@
 import time { YearMonth }
 import ./amounts { Change, Percent, hundred_percent }
 import ./fractions { Fraction, is_rounding }
+import ./levels { growth, linked_level, mean_level }
 import ./linking { Reading, read_month }
+import ./ratios { Ratio, mean_of, sum_of }
 import ./refusals { Refusal }
 import ./tables { Series }
 import ./underlying { Underlying }
@@ -15,6 +17,10 @@ pub data Movement { base: Average, current: Average, change: Change }
 pub spec fn Average.is_read_from(self, chain: [Series], months: [YearMonth]) -> Bool {
   @readings.size == months.size
     and every at, reading in @readings { reading.is_published(chain, months[at]) }
+}
+
+pub spec fn levels_of(readings: [Reading]) -> [Ratio] {
+  readings.map(reading => reading.level.ratio())
 }
 
 pub spec fn Movement.is_unchanged(self) -> Bool {
@@ -35,6 +41,16 @@ pub fn measure(chain: [Series], base_months: [YearMonth], months: [YearMonth]) -
   }
 
   claim if succeeds {
+    result.base == average(chain, base_months) and result.current == average(chain, months)
+  }
+
+  // Whatever the values are, the change is the ratio of the two means that the tables give.
+  claim if succeeds {
+    exact = growth(chain, base_months, months)
+    exact.is_positive() and is_ratio(result.change, exact.top, exact.bottom)
+  }
+
+  claim if succeeds {
     result.change == change_between(result.base.level, result.current.level)
   }
 
@@ -50,6 +66,13 @@ pub fn measure(chain: [Series], base_months: [YearMonth], months: [YearMonth]) -
   base = average(chain, base_months)
   current = average(chain, months)
   change = change_between(base.level, current.level)
+  proof equal_means_change_alike(
+    change,
+    base.level,
+    current.level,
+    mean_level(chain, base_months),
+    mean_level(chain, months),
+  )
   prove every index: Underlying {
     if index.is_behind(chain) {
       is_ratio(change, index.total(months), index.total(base_months))
@@ -72,6 +95,20 @@ fn average(chain: [Series], months: [YearMonth]) -> Average {
   require chain.size > 0, months.size > 0
 
   claim if succeeds { result.is_read_from(chain, months) }
+  claim if succeeds {
+    every at, reading in result.readings { reading == read_month(chain, months[at]) }
+  }
+
+  // The level is the exact mean of the readings, and so of the tables' linked values.
+  claim if succeeds {
+    result.level.ratio().equals(mean_of(levels_of(result.readings)))
+  }
+
+  claim if succeeds {
+    mean_level(chain, months).is_positive()
+      and result.level.ratio().equals(mean_level(chain, months))
+  }
+
   claim every index: Underlying {
     if succeeds and index.is_behind(chain) {
       result.level.equals(index.total(months), index.point(chain[0]) * months.size)
@@ -81,6 +118,11 @@ fn average(chain: [Series], months: [YearMonth]) -> Average {
   var readings: List<Reading> = [read_month(chain, months[0])]
   var total = readings[0].level
   for at in 1..months.size {
+    invariant readings.size == at
+    invariant every done, reading in readings { reading == read_month(chain, months[done]) }
+    invariant every done, reading in readings { reading.is_published(chain, months[done]) }
+    invariant levels_of(readings) == months[..at].map(month => linked_level(chain, month))
+    invariant total.ratio().equals(sum_of(levels_of(readings)))
     invariant every index: Underlying {
       if index.is_behind(chain) {
         total.equals(index.total(months[..at]), index.point(chain[0]))
@@ -105,6 +147,7 @@ fn average(chain: [Series], months: [YearMonth]) -> Average {
       )
     }
 
+    proof sum_takes_one_more(levels_of(readings), earlier, reading.level, total)
     readings.push(reading)
   }
 
@@ -122,6 +165,41 @@ fn change_between(base: Fraction, current: Fraction) -> Change {
   ratio = current.over(base).times(Fraction(hundred_percent.units))
   units = ratio.rounded().to_int() else fail Refusal.too_large
   Percent.units(units) - hundred_percent
+}
+
+proof fn sum_takes_one_more(levels: [Ratio], earlier: Fraction, level: Fraction, total: Fraction) {
+  require earlier.ratio().equals(sum_of(levels)), total.is_sum_of(earlier, level)
+  claim total.ratio().equals(sum_of(levels + [level.ratio()]))
+
+  ratios.equals_add_alike(earlier.ratio(), sum_of(levels), level.ratio())
+  ratios.equality_is_transitive(
+    total.ratio(),
+    earlier.ratio().plus(level.ratio()),
+    sum_of(levels).plus(level.ratio()),
+  )
+}
+
+proof fn equal_means_change_alike(
+  change: Change,
+  base: Fraction,
+  current: Fraction,
+  then: Ratio,
+  now: Ratio,
+) {
+  require then.is_positive(),
+    now.is_positive(),
+    base.ratio().equals(then),
+    current.ratio().equals(now)
+  require is_ratio(change, current.top() * base.bottom(), current.bottom() * base.top())
+  claim is_ratio(change, now.top * then.bottom, now.bottom * then.top)
+
+  fractions.equal_fractions_round_alike(
+    hundred_percent.units + change.units,
+    hundred_percent.units * (current.top() * base.bottom()),
+    current.bottom() * base.top(),
+    hundred_percent.units * (now.top * then.bottom),
+    now.bottom * then.top,
+  )
 }
 
 // Two means that are on the same scale have the ratio of their totals.
