@@ -21,6 +21,11 @@ pub spec fn source(chain: [Series], month: YearMonth) -> Int? {
   chain.find_where(series => month <= series.last_month)
 }
 
+// A series that doesn't outlast all those before it is passed over.
+pub spec fn takes_over(chain: [Series], at: Int) -> Bool {
+  0 <= at < chain.size and every other in 0..at { chain[other].last_month < chain[at].last_month }
+}
+
 // The series that this one takes over from. Of those before it, that's the first to end last.
 pub spec fn predecessor(chain: [Series], at: Int) -> Int {
   require 0 < at <= chain.size
@@ -68,6 +73,60 @@ pub spec fn mean_level(chain: [Series], months: [YearMonth]) -> Ratio {
 
 // The current index over the base index.
 pub spec fn growth(chain: [Series], base: [YearMonth], current: [YearMonth]) -> Ratio {
-  then = mean_level(chain, base)
-  mean_level(chain, current).times(then.bottom, then.top)
+  mean_level(chain, current).over(mean_level(chain, base))
+}
+
+pub spec fn has_year(series: Series, year: Year) -> Bool {
+  every month in 1..=12 { series.values.has(YearMonth { year, month }) }
+}
+
+pub spec fn can_link(older: Series, newer: Series) -> Bool {
+  if overlap(older, newer) {
+    newer.values.has(older.last_month)
+  } else {
+    has_year(older, newer.base_year)
+  }
+}
+
+pub spec fn has_scale(chain: [Series], at: Int) -> Bool {
+  require 0 <= at < chain.size
+  decreases at
+
+  if at == 0 { return true }
+  older = predecessor(chain, at)
+  has_scale(chain, older) and can_link(chain[older], chain[at])
+}
+
+// Whether the tables have every value that this month's level rests on.
+pub spec fn has_level(chain: [Series], month: YearMonth) -> Bool {
+  source(chain, month) is some(at) and chain[at].values.has(month) and has_scale(chain, at)
+}
+
+pub spec fn has_levels(chain: [Series], months: [YearMonth]) -> Bool {
+  every month in months { has_level(chain, month) }
+}
+
+// These bounds are far beyond any real index. Within them, nothing is refused as too large.
+const ordinary_points: Points = 1_000_000_000_000
+pub const ordinary_growth = 1000
+
+pub spec fn has_ordinary_values(series: Series) -> Bool {
+  every _, value in series.values { value <= ordinary_points }
+}
+
+pub spec fn moves_ordinarily(chain: [Series], base: [YearMonth], current: [YearMonth]) -> Bool {
+  growth(chain, base, current).is_at_most(ordinary_growth)
+    and every series in chain { has_ordinary_values(series) }
+}
+
+// A series is reached by way of every earlier one that took over.
+pub proof fn earlier_links_are_needed(chain: [Series], earlier: Int, at: Int) {
+  require 0 <= earlier <= at < chain.size, has_scale(chain, at)
+  require takes_over(chain, earlier), takes_over(chain, at)
+  decreases at
+  claim has_scale(chain, earlier)
+
+  if earlier < at {
+    earlier_links_are_needed(chain, earlier, predecessor(chain, at))
+  }
 }

@@ -4,7 +4,10 @@
 // that the two agree in a period for which both are known.
 import time { Year, YearMonth }
 import ./fractions { Fraction }
-import ./levels { linked_level, link_ratio, overlap, predecessor, scale, source, total_of_first }
+import ./levels {
+  can_link, has_level, has_ordinary_values, has_scale, has_year, linked_level, link_ratio, overlap,
+  predecessor, scale, source, total_of_first,
+}
 import ./ratios { Ratio }
 import ./refusals { Refusal }
 import ./tables { IndexValue, Points, Series }
@@ -71,6 +74,11 @@ pub fn read_month(chain: [Series], month: YearMonth) -> Reading {
 
   claim if succeeds { result.is_published(chain, month) }
 
+  // A month is read just when the tables have all that it needs, unless a value is enormous.
+  claim if succeeds { has_level(chain, month) }
+  claim if has_level(chain, month) { succeeds or fails :too_large }
+  claim if (every series in chain { has_ordinary_values(series) }) { never fails :too_large }
+
   // Whatever the values are, the month is read from the first series that reaches it, and has a
   // link for each series that took over on the way there.
   claim if succeeds {
@@ -102,7 +110,7 @@ pub fn read_month(chain: [Series], month: YearMonth) -> Reading {
   for next in 1..chain.size {
     invariant 0 <= current < next and current == predecessor(chain, next)
     invariant every earlier in 0..current { chain[earlier].last_month < month }
-    invariant lead_to(links, chain, current)
+    invariant lead_to(links, chain, current) and has_scale(chain, current)
     invariant factor.ratio() == product_of(links) and factor.ratio() == scale(chain, current)
     invariant if month <= chain[0].last_month { current == 0 and factor.equals(1, 1) }
     invariant every index: Underlying {
@@ -115,6 +123,10 @@ pub fn read_month(chain: [Series], month: YearMonth) -> Reading {
 
     // An old series is sometimes continued for longer than its successor, which then adds nothing.
     if chain[next].last_month <= chain[current].last_month { continue }
+
+    prove if has_level(chain, month) { can_link(chain[current], chain[next]) } by {
+      levels.earlier_links_are_needed(chain, next, source(chain, month) else 0)
+    }
 
     link = link_between(chain[current], chain[next])
     factor = factor.times(Fraction(link.old_points.units, link.new_points.units))
@@ -135,7 +147,9 @@ pub fn read_month(chain: [Series], month: YearMonth) -> Reading {
 }
 
 fn link_between(older: Series, newer: Series) -> Link {
-  claim if succeeds { result.joins(older, newer) }
+  claim if succeeds { can_link(older, newer) and result.joins(older, newer) }
+  claim if can_link(older, newer) { succeeds or fails :too_large }
+  claim if has_ordinary_values(older) { never fails :too_large }
   claim every index: Underlying {
     if succeeds
         and index.is_shown_by(older)
@@ -168,7 +182,12 @@ fn link_between(older: Series, newer: Series) -> Link {
 }
 
 fn year_total(series: Series, year: Year) -> IndexValue {
-  claim if succeeds { result.units == total_of_first(12, series, year) }
+  claim if succeeds {
+    has_year(series, year) and result.units == total_of_first(12, series, year)
+  }
+
+  claim if has_year(series, year) { succeeds or fails :too_large }
+  claim if has_ordinary_values(series) { never fails :too_large }
   claim every index: Underlying {
     if succeeds and index.is_shown_by(series) {
       result.units * index.point(series) == index.total_of_first(12, year)

@@ -2,12 +2,17 @@
 import time { YearMonth }
 import ./amounts { Change, Percent, hundred_percent }
 import ./fractions { Fraction, is_rounding }
-import ./levels { growth, linked_level, mean_level }
+import ./levels {
+  growth, has_levels, has_ordinary_values, linked_level, mean_level, moves_ordinarily,
+  ordinary_growth,
+}
 import ./linking { Reading, read_month }
 import ./ratios { Ratio, mean_of, sum_of }
 import ./refusals { Refusal }
 import ./tables { Series }
 import ./underlying { Underlying }
+
+pub const ordinary_change: Change = hundred_percent * (ordinary_growth - 1)
 
 // Some months' values, and their exact mean on the contract's base year.
 pub data Average { readings: List<Reading>, level: Fraction }
@@ -44,9 +49,19 @@ pub fn measure(chain: [Series], base_months: [YearMonth], months: [YearMonth]) -
     result.base == average(chain, base_months) and result.current == average(chain, months)
   }
 
+  // There's a change just when the tables have all that it needs, unless it's enormous.
+  spec is_complete = has_levels(chain, base_months) and has_levels(chain, months)
+
+  claim if succeeds { is_complete }
+  claim if is_complete { succeeds or fails :too_large }
+  claim if is_complete and moves_ordinarily(chain, base_months, months) {
+    succeeds and result.change <= ordinary_change
+  }
+
   // Whatever the values are, the change is the ratio of the two means that the tables give.
+  spec exact = growth(chain, base_months, months)
+
   claim if succeeds {
-    exact = growth(chain, base_months, months)
     exact.is_positive() and is_ratio(result.change, exact.top, exact.bottom)
   }
 
@@ -65,14 +80,19 @@ pub fn measure(chain: [Series], base_months: [YearMonth], months: [YearMonth]) -
 
   base = average(chain, base_months)
   current = average(chain, months)
+  spec measured = current.level.ratio().over(base.level.ratio())
+  prove exact.is_positive() and measured.equals(exact) by {
+    ratios.equals_divide_alike(
+      current.level.ratio(),
+      mean_level(chain, months),
+      base.level.ratio(),
+      mean_level(chain, base_months),
+    )
+  }
+
+  proof ratios.equals_share_a_bound(measured, exact, ordinary_growth)
   change = change_between(base.level, current.level)
-  proof equal_means_change_alike(
-    change,
-    base.level,
-    current.level,
-    mean_level(chain, base_months),
-    mean_level(chain, months),
-  )
+  proof equals_change_alike(change, measured, exact)
   prove every index: Underlying {
     if index.is_behind(chain) {
       is_ratio(change, index.total(months), index.total(base_months))
@@ -98,6 +118,10 @@ fn average(chain: [Series], months: [YearMonth]) -> Average {
   claim if succeeds {
     every at, reading in result.readings { reading == read_month(chain, months[at]) }
   }
+
+  claim if succeeds { has_levels(chain, months) }
+  claim if has_levels(chain, months) { succeeds or fails :too_large }
+  claim if (every series in chain { has_ordinary_values(series) }) { never fails :too_large }
 
   // The level is the exact mean of the readings, and so of the tables' linked values.
   claim if succeeds {
@@ -159,6 +183,11 @@ fn change_between(base: Fraction, current: Fraction) -> Change {
     is_ratio(result, current.top() * base.bottom(), current.bottom() * base.top())
   }
 
+  claim succeeds or fails :too_large
+  claim if current.ratio().over(base.ratio()).is_at_most(ordinary_growth) {
+    succeeds and result <= ordinary_change
+  }
+
   // An index that stands where it stood hasn't changed.
   claim if current.equals(base.top(), base.bottom()) { succeeds and result == 0 }
 
@@ -179,26 +208,17 @@ proof fn sum_takes_one_more(levels: [Ratio], earlier: Fraction, level: Fraction,
   )
 }
 
-proof fn equal_means_change_alike(
-  change: Change,
-  base: Fraction,
-  current: Fraction,
-  then: Ratio,
-  now: Ratio,
-) {
-  require then.is_positive(),
-    now.is_positive(),
-    base.ratio().equals(then),
-    current.ratio().equals(now)
-  require is_ratio(change, current.top() * base.bottom(), current.bottom() * base.top())
-  claim is_ratio(change, now.top * then.bottom, now.bottom * then.top)
+proof fn equals_change_alike(change: Change, a: Ratio, b: Ratio) {
+  require a.bottom > 0, b.bottom > 0, a.equals(b), is_ratio(change, a.top, a.bottom)
+  claim is_ratio(change, b.top, b.bottom)
 
+  one = hundred_percent.units
   fractions.equal_fractions_round_alike(
-    hundred_percent.units + change.units,
-    hundred_percent.units * (current.top() * base.bottom()),
-    current.bottom() * base.top(),
-    hundred_percent.units * (now.top * then.bottom),
-    now.bottom * then.top,
+    one + change.units,
+    one * a.top,
+    a.bottom,
+    one * b.top,
+    b.bottom,
   )
 }
 

@@ -6,9 +6,13 @@ pub spec fn Ratio.is_positive(self) -> Bool { @top > 0 and @bottom > 0 }
 
 pub spec fn Ratio.equals(self, other: Ratio) -> Bool { @top * other.bottom == other.top * @bottom }
 
+pub spec fn Ratio.is_at_most(self, bound: Int) -> Bool { @top <= bound * @bottom }
+
 pub spec fn Ratio.times(self, top: Int, bottom: Int) -> Ratio {
   Ratio { top: @top * top, bottom: @bottom * bottom }
 }
+
+pub spec fn Ratio.over(self, other: Ratio) -> Ratio { @times(other.bottom, other.top) }
 
 pub spec fn Ratio.plus(self, other: Ratio) -> Ratio {
   Ratio { top: @top * other.bottom + other.top * @bottom, bottom: @bottom * other.bottom }
@@ -35,4 +39,14 @@ pub proof fn equality_is_transitive(a: Ratio, middle: Ratio, b: Ratio) {
 pub proof fn equals_add_alike(a: Ratio, b: Ratio, more: Ratio) {
   require a.equals(b)
   claim a.plus(more).equals(b.plus(more))
+}
+
+pub proof fn equals_divide_alike(a: Ratio, b: Ratio, a_divisor: Ratio, b_divisor: Ratio) {
+  require a.equals(b), a_divisor.equals(b_divisor)
+  claim a.over(a_divisor).equals(b.over(b_divisor))
+}
+
+pub proof fn equals_share_a_bound(a: Ratio, b: Ratio, bound: Int) {
+  require a.bottom > 0, b.bottom > 0, a.equals(b)
+  claim a.is_at_most(bound) == b.is_at_most(bound)
 }
