@@ -2,6 +2,7 @@
 import time { Date }
 import ./amounts { Euros, Price }
 import ./contracts { Contract, Product }
+import ./coverage { has_ordinary_indexes, is_complete, ordinary_order }
 import ./quotes { Quote, quote }
 import ./refusals { Refusal }
 import ./tables { Tables }
@@ -27,11 +28,31 @@ pub data Invoice {
 
 pub fn Delivery.is_late(self) -> Bool { @delivered > @due }
 
+pub spec fn Delivery.dates_to_price(self) -> [Date] {
+  if @delivered > @due and not @is_delay_excused { [@delivered, @due] } else { [@delivered] }
+}
+
 pub fn invoice(contract: Contract, tables: Tables, delivery: Delivery) -> Invoice {
   claim if succeeds {
     contract.products.has(result.product)
       and result.product.id == delivery.product_id
       and result.total.units == result.unit_price.units * delivery.quantity
+  }
+
+  // If an index value is missing, there's no price. Otherwise there is, unless it's enormous.
+  spec dates = delivery.dates_to_price()
+
+  claim if succeeds {
+    every date in dates { is_complete(contract, tables, result.product, date) }
+  }
+
+  claim every ordered in contract.products {
+    if ordered.id == delivery.product_id
+        and (every date in dates { is_complete(contract, tables, ordered, date) }) {
+      is_ordinary = ordered.price.units * delivery.quantity <= ordinary_order.units
+        and every date in dates { has_ordinary_indexes(contract, tables, ordered, date) }
+      succeeds or (fails :too_large and not is_ordinary)
+    }
   }
 
   // A late supplier gets the lower of the two dates' prices. Otherwise the delivery date decides.
@@ -83,5 +104,19 @@ pub proof fn a_delay_never_pays(contract: Contract, tables: Tables, late: Delive
     if invoice(contract, tables, Delivery { ..late, delivered: late.due }) returns punctual {
       delayed.total <= punctual.total
     }
+  }
+}
+
+// So the comparison above is never empty. The only exception is an on-time total that's too large
+// for Euros, which is then more than the late one too.
+pub proof fn a_late_price_has_an_on_time_price(contract: Contract, tables: Tables, late: Delivery) {
+  require late.delivered > late.due, not late.is_delay_excused
+
+  claim if invoice(contract, tables, late) returns delayed {
+    delayed.as_due is some(as_due)
+      and if as_due.unit_price.units * late.quantity <= Int.max_value() {
+        punctual = invoice(contract, tables, Delivery { ..late, delivered: late.due })
+        punctual.as_delivered == as_due and delayed.total <= punctual.total
+      }
   }
 }

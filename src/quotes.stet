@@ -4,10 +4,12 @@
 import time { Date, YearMonth }
 import ./amounts { Change, Euros, Percent, Price, hundred_percent }
 import ./contracts { Contract, Product, Share }
+import ./coverage { has_ordinary_indexes, is_complete, ordinary_order }
 import ./fractions { is_rounding }
+import ./levels { has_levels, moves_ordinarily, ordinary_growth }
 import ./limits { LimitedChange }
 import ./months { base_months, delivery_months }
-import ./movements { Movement, measure }
+import ./movements { Movement, measure, ordinary_change }
 import ./refusals { Refusal }
 import ./tables { Tables }
 
@@ -19,6 +21,15 @@ pub data Line { share: Share, movement: Movement, change: LimitedChange }
 pub data Quote { date: Date, lines: List<Line>, change: LimitedChange, unit_price: Price }
 
 pub fn quote(contract: Contract, tables: Tables, product: Product, date: Date) -> Quote {
+  // If an index value is missing, there's no price. Otherwise there is, unless it's enormous.
+  claim if succeeds { is_complete(contract, tables, product, date) }
+  claim if is_complete(contract, tables, product, date) { succeeds or fails :too_large }
+  claim if is_complete(contract, tables, product, date)
+      and has_ordinary_indexes(contract, tables, product, date)
+      and product.price <= ordinary_order {
+    succeeds and result.unit_price.units <= ordinary_growth * product.price.units
+  }
+
   // The price follows the formula, with a line for each share.
   claim if succeeds {
     result.date == date
@@ -81,6 +92,18 @@ pub fn quote(contract: Contract, tables: Tables, product: Product, date: Date) -
 }
 
 fn line_for(share: Share, tables: Tables, base: [YearMonth], current: [YearMonth]) -> Line {
+  claim if tables.chain(share.index, share.base_year) is some(chain)
+      and has_levels(chain, base)
+      and has_levels(chain, current) {
+    if moves_ordinarily(chain, base, current) {
+      succeeds and result.change.counted <= ordinary_change
+    } else {
+      succeeds or fails :too_large
+    }
+  } else {
+    fails
+  }
+
   claim if succeeds {
     result.share == share
       and tables.chain(share.index, share.base_year) is some(chain)
@@ -118,6 +141,11 @@ fn total_change(product: Product, lines: [Line]) -> Change {
   claim is_rounding(result.units, weighted_changes(lines), one)
   claim if (every line in lines { line.change.counted <= 0 }) { result <= 0 }
   claim if (every line in lines { line.change.counted >= 0 }) { result >= 0 }
+  claim if (every line in lines { line.change.counted <= ordinary_change }) {
+    result <= ordinary_change
+  }
+
+  proof weighting_keeps_a_bound(product, lines, ordinary_change.units)
 
   // This is a weighted mean of changes that each fit in a Percent, so it fits too.
   Percent.units(Int(round_millionths(weighted_total(product, lines)) - one))
@@ -135,4 +163,22 @@ fn round_millionths(millionths: i128) -> i128 {
   require millionths >= 0
 
   (millionths + one / 2) / one
+}
+
+proof fn weighting_keeps_a_bound(product: Product, lines: [Line], bound: Int) {
+  require bound >= 0, lines.size == product.shares.size
+  require every at, line in lines { line.share == product.shares[at] }
+
+  claim if (every line in lines { line.change.counted.units <= bound }) {
+    weighted_changes(lines) <= bound * one
+  } by {
+    sum_le(
+      lines,
+      line => line.share.percent.units * line.change.counted.units,
+      line => bound * line.share.percent.units,
+    )
+    prove lines.sum(line => bound * line.share.percent.units)
+      == bound * lines.sum(line => line.share.percent.units)
+    prove lines.sum(line => line.share.percent.units) <= one
+  }
 }
