@@ -33,6 +33,10 @@ pub spec fn Delivery.dates_to_price(self) -> [Date] {
 }
 
 pub fn invoice(contract: Contract, tables: Tables, delivery: Delivery) -> Invoice {
+  // Every call gives an invoice or a refusal. The only recursion is in big's arithmetic.
+  claim never panics except ["deep recursion"]
+  claim terminates
+
   claim if succeeds {
     contract.products.has(result.product)
       and result.product.id == delivery.product_id

@@ -137,6 +137,8 @@ fn total_change(product: Product, lines: [Line]) -> Change {
   proved require lines.size == product.shares.size,
     every at, line in lines { line.share == product.shares[at] }
 
+  claim never panics
+
   // The fixed share drops out of this only because the shares total 100%.
   claim is_rounding(result.units, weighted_changes(lines), one)
   claim if (every line in lines { line.change.counted <= 0 }) { result <= 0 }
@@ -148,6 +150,10 @@ fn total_change(product: Product, lines: [Line]) -> Change {
   proof weighting_keeps_a_bound(product, lines, ordinary_change.units)
 
   // This is a weighted mean of changes that each fit in a Percent, so it fits too.
+  proof weighting_keeps_a_bound(product, lines, Int.max_value())
+  prove every line in lines { line.weighted() >= 0 }
+  prove one * product.fixed_percent.units + lines.sum(line => line.weighted())
+    == one * one + weighted_changes(lines)
   Percent.units(Int(round_millionths(weighted_total(product, lines)) - one))
 }
 
