@@ -2,11 +2,13 @@
 //
 // A series is used for as long as it's published. After that the next one takes over, scaled so
 // that the two agree in a period for which both are known.
+part proofs/rebasing
+
 import time { Year, YearMonth }
 import ./fractions { Fraction }
 import ./levels {
   can_link, has_level, has_ordinary_values, has_scale, has_year, linked_level, link_ratio, overlap,
-  predecessor, scale, source, total_of_first,
+  points, predecessor, scale, source, total_of_first,
 }
 import ./ratios { Ratio }
 import ./refusals { Refusal }
@@ -129,6 +131,22 @@ pub fn read_month(chain: [Series], month: YearMonth) -> Reading {
     }
 
     link = link_between(chain[current], chain[next])
+    prove every index: Underlying {
+      if index.is_behind(chain) {
+        factor.ratio()
+          .times(link.old_points.units, link.new_points.units)
+          .equals(Ratio { top: index.point(chain[next]), bottom: index.point(chain[0]) })
+      }
+    } by {
+      link_converts_points(
+        factor,
+        link,
+        index.point(chain[0]),
+        index.point(chain[current]),
+        index.point(chain[next]),
+      )
+    }
+
     factor = factor.times(Fraction(link.old_points.units, link.new_points.units))
     links.push(link)
     current = next

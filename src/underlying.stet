@@ -3,6 +3,7 @@
 // Behind all the series of an index is one level for each month, such as the wage that was really
 // paid. A series counts that level in points, and rebasing changes only the size of a point.
 import time { Year, YearMonth }
+import ./levels { predecessor }
 import ./tables { Points, Series }
 
 pub spec data Underlying { levels: SpecMap<YearMonth, Int>, point_sizes: SpecMap<Year, Int> }
@@ -23,16 +24,15 @@ pub spec fn Underlying.is_shown_by(self, series: Series) -> Bool {
     and every month, value in series.values { value.units * @point(series) == @level(month) }
 }
 
-// If a series only starts after an older one has ended, its base year has to average 100 points.
+// If a series only starts after its predecessor has ended, its base year has to average 100 points.
 pub spec fn Underlying.is_base_of(self, older: Series, newer: Series) -> Bool {
   newer.first_month <= older.last_month
     or @total_of_first(12, newer.base_year) == 12 * Points(100).units * @point(newer)
 }
 
 pub spec fn Underlying.is_behind(self, chain: [Series]) -> Bool {
-  (every series in chain { @is_shown_by(series) }) and every newer in 0..chain.size {
-    every older in 0..newer { @is_base_of(chain[older], chain[newer]) }
-  }
+  (every series in chain { @is_shown_by(series) })
+    and every at in 1..chain.size { @is_base_of(chain[predecessor(chain, at)], chain[at]) }
 }
 
 pub spec fn Underlying.total(self, months: [YearMonth]) -> Int {
