@@ -1,8 +1,8 @@
-// What the tables have to hold for a product to get a price, for claims. Nothing here runs.
+// What the tables hold for a product on some date, for claims. Nothing here runs.
 import time { Date }
 import ./amounts { Euros }
 import ./contracts { Contract, Product }
-import ./levels { has_levels, moves_ordinarily }
+import ./levels { has_levels, is_unchanged, moves_ordinarily }
 import ./months { base_period, current_period, has_periods }
 import ./tables { Tables }
 
@@ -12,6 +12,19 @@ pub spec fn is_complete(contract: Contract, tables: Tables, product: Product, da
     tables.chain(share.index, share.base_year) is some(chain)
       and has_levels(chain, base_period(contract))
       and has_levels(chain, current_period(contract, date))
+  }
+}
+
+pub spec fn has_unchanged_indexes(
+  contract: Contract,
+  tables: Tables,
+  product: Product,
+  date: Date,
+) -> Bool {
+  every share in product.shares {
+    if tables.chain(share.index, share.base_year) is some(chain) {
+      is_unchanged(chain, base_period(contract), current_period(contract, date))
+    }
   }
 }
 

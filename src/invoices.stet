@@ -1,11 +1,13 @@
 // The library's entry point: what a delivery costs, and why.
-import time { Date }
+part proofs/unchanged
+
+import time { Date, YearMonth }
 import ./amounts { Euros, Price }
-import ./contracts { Contract, Product }
-import ./coverage { has_ordinary_indexes, is_complete, ordinary_order }
+import ./contracts { Contract, Product, Share }
+import ./coverage { has_ordinary_indexes, has_unchanged_indexes, is_complete, ordinary_order }
 import ./quotes { Quote, quote }
 import ./refusals { Refusal }
-import ./tables { Tables }
+import ./tables { Points, Row, Series, Tables }
 
 pub type Quantity = Int where it >= 1
 
@@ -57,6 +59,14 @@ pub fn invoice(contract: Contract, tables: Tables, delivery: Delivery) -> Invoic
         and every date in dates { has_ordinary_indexes(contract, tables, ordered, date) }
       succeeds or (fails :too_large and not is_ordinary)
     }
+  }
+
+  // Unchanged indexes return exactly the original price.
+  claim if succeeds
+      and (every date in dates {
+        has_unchanged_indexes(contract, tables, result.product, date)
+      }) {
+    result.unit_price == result.product.price
   }
 
   // A late supplier gets the lower of the two dates' prices. Otherwise the delivery date decides.

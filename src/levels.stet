@@ -54,6 +54,7 @@ pub spec fn link_ratio(older: Series, newer: Series) -> Ratio {
 pub spec fn scale(chain: [Series], at: Int) -> Ratio {
   require 0 <= at < chain.size
   decreases at
+  claim if has_scale(chain, at) { result.bottom > 0 }
 
   if at == 0 { return Ratio { top: 1, bottom: 1 } }
   older = predecessor(chain, at)
@@ -74,6 +75,10 @@ pub spec fn mean_level(chain: [Series], months: [YearMonth]) -> Ratio {
 // The current index over the base index.
 pub spec fn growth(chain: [Series], base: [YearMonth], current: [YearMonth]) -> Ratio {
   mean_level(chain, current).over(mean_level(chain, base))
+}
+
+pub spec fn is_unchanged(chain: [Series], base: [YearMonth], current: [YearMonth]) -> Bool {
+  mean_level(chain, current).equals(mean_level(chain, base))
 }
 
 pub spec fn has_year(series: Series, year: Year) -> Bool {

@@ -3,7 +3,7 @@ import time { YearMonth }
 import ./amounts { Change, Percent, hundred_percent }
 import ./fractions { Fraction, is_rounding }
 import ./levels {
-  growth, has_levels, has_ordinary_values, linked_level, mean_level, moves_ordinarily,
+  growth, has_levels, has_ordinary_values, is_unchanged, linked_level, mean_level, moves_ordinarily,
   ordinary_growth,
 }
 import ./linking { Reading, read_month }
@@ -70,6 +70,7 @@ pub fn measure(chain: [Series], base_months: [YearMonth], months: [YearMonth]) -
   }
 
   claim if succeeds and result.is_unchanged() { result.change == 0 }
+  claim if succeeds and is_unchanged(chain, base_months, months) { result.change == 0 }
 
   // The change is the underlying index's, in which no base year plays any part.
   claim every index: Underlying {
@@ -200,7 +201,7 @@ proof fn sum_takes_one_more(levels: [Ratio], earlier: Fraction, level: Fraction,
   require earlier.ratio().equals(sum_of(levels)), total.is_sum_of(earlier, level)
   claim total.ratio().equals(sum_of(levels + [level.ratio()]))
 
-  ratios.equals_add_alike(earlier.ratio(), sum_of(levels), level.ratio())
+  ratios.equals_add_alike(earlier.ratio(), sum_of(levels), level.ratio(), level.ratio())
   ratios.equality_is_transitive(
     total.ratio(),
     earlier.ratio().plus(level.ratio()),

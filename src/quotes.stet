@@ -4,7 +4,7 @@
 import time { Date, YearMonth }
 import ./amounts { Change, Euros, Percent, Price, hundred_percent }
 import ./contracts { Contract, Product, Share }
-import ./coverage { has_ordinary_indexes, is_complete, ordinary_order }
+import ./coverage { has_ordinary_indexes, has_unchanged_indexes, is_complete, ordinary_order }
 import ./fractions { is_rounding }
 import ./levels { has_levels, moves_ordinarily, ordinary_growth }
 import ./limits { LimitedChange }
@@ -56,6 +56,10 @@ pub fn quote(contract: Contract, tables: Tables, product: Product, date: Date) -
 
   // Unchanged indexes return exactly the original price.
   claim if succeeds and (every line in result.lines { line.movement.is_unchanged() }) {
+    result.unit_price == product.price
+  }
+
+  claim if succeeds and has_unchanged_indexes(contract, tables, product, date) {
     result.unit_price == product.price
   }
 

@@ -36,9 +36,9 @@ pub proof fn equality_is_transitive(a: Ratio, middle: Ratio, b: Ratio) {
   prove (a.top * b.bottom) * middle.bottom == (b.top * a.bottom) * middle.bottom
 }
 
-pub proof fn equals_add_alike(a: Ratio, b: Ratio, more: Ratio) {
-  require a.equals(b)
-  claim a.plus(more).equals(b.plus(more))
+pub proof fn equals_add_alike(a: Ratio, b: Ratio, a_more: Ratio, b_more: Ratio) {
+  require a.equals(b), a_more.equals(b_more)
+  claim a.plus(a_more).equals(b.plus(b_more))
 }
 
 pub proof fn equals_divide_alike(a: Ratio, b: Ratio, a_divisor: Ratio, b_divisor: Ratio) {
@@ -49,4 +49,15 @@ pub proof fn equals_divide_alike(a: Ratio, b: Ratio, a_divisor: Ratio, b_divisor
 pub proof fn equals_share_a_bound(a: Ratio, b: Ratio, bound: Int) {
   require a.bottom > 0, b.bottom > 0, a.equals(b)
   claim a.is_at_most(bound) == b.is_at_most(bound)
+}
+
+pub proof fn equals_sum_alike(a: [Ratio], b: [Ratio]) {
+  require a.size == b.size, every at, ratio in a { ratio.equals(b[at]) }
+  claim sum_of(a).equals(sum_of(b))
+
+  if a.size > 0 {
+    last = a.size - 1
+    equals_sum_alike(a[..last], b[..last])
+    equals_add_alike(sum_of(a[..last]), sum_of(b[..last]), a[last], b[last])
+  }
 }
