@@ -1,4 +1,7 @@
-import ./samples { contract_for, date, market, signal_head }
+import ./samples { contract_for, date, market, month, signal_head, wage_chain, wages }
+
+const demo_contract: Str = embed "../demo/contract.json"
+const demo_indexes: Str = embed "../demo/indexes.csv"
 
 fn heads(due: Str, delivered: Str) -> Delivery {
   Delivery { product_id: "head", quantity: 3, due: date(due), delivered: date(delivered) }
@@ -32,4 +35,40 @@ test "an unknown product and an overflowing total are refused" {
   delivery = heads("2024-02-10", "2024-02-10")
   expect total(Delivery { ..delivery, product_id: "pole" }) fails Refusal.unknown_product("pole")
   expect total(Delivery { ..delivery, quantity: Int.max_value() }) fails Refusal.too_large
+}
+
+test "a late order may have a total where the dearer on-time one would overflow" {
+  late = Delivery { ..heads("2024-03-01", "2024-04-01"), quantity: Int.max_value() / 101_000 }
+  expect total(late).units == 101_000 * late.quantity
+  expect total(Delivery { ..late, delivered: late.due }) fails Refusal.too_large
+}
+
+// A claim says nothing of tables that don't meet its condition. These tests show that real ones do.
+
+test "the demo's data counts as complete and ordinary, until its tables end" {
+  contract = Contract.from_json(demo_contract)
+  published = Tables.from_csv(demo_indexes)
+  product = contract.products[each(0, 1)]
+  claim is_complete(contract, published, product, date("2026-04-30"))
+  claim has_ordinary_indexes(contract, published, product, date("2026-04-30"))
+  claim not is_complete(contract, published, product, date("2026-05-01"))
+}
+
+test "rows count as repeated once the index is back at its base value" {
+  rows = [("2024-01", Points(120)), ("2024-02", Points(126)), ("2024-03", Points(120))].map(
+    ((at, value)) => Row { index: "wages", base_year: 2015, month: month(at), value }
+  )
+  share = signal_head().shares[0]
+  claim not are_repeated(rows, share, [month("2024-01")], [month("2024-02")])
+  claim are_repeated(rows, share, [month("2024-01")], [month("2024-03")])
+}
+
+test "series stand still for as long as they're only rebased" {
+  newer = each(
+    wages(2020, "2020-10", "98.7 100.1 100.1 100.1 100.2"),
+    wages(2020, "2021-01", "100 100.1"),
+  )
+  chain = wage_chain([wages(2015, "2020-01", "137.2 137.4 " + "137.3 ".repeat(10)), newer])
+  claim stands_still(chain, month("2020-11"), month("2021-01"))
+  claim not stands_still(chain, month("2020-11"), month("2021-02"))
 }
