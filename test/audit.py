@@ -2,23 +2,36 @@
 """Checks the built program's calculations as a city's auditor would.
 
 For random contracts and indexes, each printed input is looked up in the contract or the tables,
-and each printed result is worked out again from the figures that are printed before it.
+and each printed result is worked out again from the figures that are printed before it. The auditor
+chooses the series and links by README.md's rule, and expects a refusal just if a value is missing.
 """
+import itertools
 import json
 import math
 import os
 import random
 import re
 import subprocess
+from collections import namedtuple
 from fractions import Fraction
 
 INDEXES = ["wages", "metals", "electronics"]
 BASE_MONTH = 2016 * 12 + 5
 LAST_MONTH = 2028 * 12
+BASE_YEARS = [2015, 2020, 2025]
+
+Order = namedtuple("Order", "due delivered quantity is_excused")
+
+# A row is an (index, base year, month). A link by the new base year has no new rows.
+Link = namedtuple("Link", "old_year new_year old_rows new_rows")
 
 
 def month_text(month):
     return f"{month // 12}-{month % 12 + 1:02}"
+
+
+def date_text(month):
+    return f"{month_text(month)}-15"
 
 
 def rounded(value, places):
@@ -30,13 +43,13 @@ def exact(number):
 
 
 def random_tables(rng):
-    """Series with one decimal place. Some overlap their successors, and some don't."""
+    """Series with one decimal place. Each may abut its successor, overlap it or outlive it."""
     tables = {}
     for index in INDEXES:
-        for base_year in (2015, 2020, 2025):
+        for base_year in BASE_YEARS:
             tenths = 1000
             first = (base_year + 1) * 12
-            for month in range(first, first + 60 + rng.choice([0, 0, 1, 7])):
+            for month in range(first, first + 60 + rng.choice([0, 0, 0, 1, 7, 7, 120, 125])):
                 tenths += rng.randint(-14, 16)
                 tables[index, base_year, month_text(month)] = tenths / 10
     return tables
@@ -80,34 +93,67 @@ def figures(pattern, text):
     return [Fraction(number) for number in found.groups()]
 
 
-def audit_links(section, index, tables):
-    """Returns the factor that takes each base year to the contract's."""
-    factors = {2015: Fraction(1)}
-    pattern = r"Link (.+?)  +([\d.]+) \((\d+)=100\) = ([\d.]+) \((\d+)=100\)"
-    for period, old, old_year, new, new_year in re.findall(pattern, section):
-        old, new, old_year, new_year = exact(old), exact(new), int(old_year), int(new_year)
-        if period == f"sum of {new_year}":
-            year = [month_text(new_year * 12 + month) for month in range(12)]
-            assert old == sum(exact(tables[index, old_year, month]) for month in year)
-            assert new == 1200
-        else:
-            assert old == exact(tables[index, old_year, period])
-            assert new == exact(tables[index, new_year, period])
-        factors[new_year] = factors[old_year] * old / new
-    return factors
+def selected_months(contract, month):
+    last = max(month - contract["lag_months"], BASE_MONTH)
+    return [month_text(last - back) for back in reversed(range(contract["average_months"]))]
 
 
-def audit_mean(section, label, months, index, tables):
-    factors = audit_links(section, index, tables)
-    readings = re.findall(label + r" (\d+-\d+) +([\d.]+)(?: \((\d+)=100\).* ≈ ([\d.]+))?", section)
-    assert [reading[0] for reading in readings] == months
+def series_spans(tables):
+    """The first and last month of each series."""
+    months = {}
+    for index, base_year, month in tables:
+        months.setdefault((index, base_year), []).append(month)
+    return {series: (min(each), max(each)) for series, each in months.items()}
+
+
+def find_row(index, month, spans):
+    """Returns the row that a month is read from, and the links that lead to its series."""
+    old, links = BASE_YEARS[0], []
+    for new in BASE_YEARS[1:]:
+        (_, ended), (first, last) = spans[index, old], spans[index, new]
+        if ended < min(month, last):
+            if first <= ended:
+                links.append(Link(old, new, [(index, old, ended)], [(index, new, ended)]))
+            else:
+                year = [(index, old, month_text(new * 12 + each)) for each in range(12)]
+                links.append(Link(old, new, year, []))
+            old = new
+    return (index, old, month), links
+
+
+def link_points(link, tables):
+    old = sum(exact(tables[row]) for row in link.old_rows)
+    return [old, exact(tables[link.new_rows[0]]) if link.new_rows else 1200]
+
+
+def audit_links(section, links, tables):
+    printed = re.findall("Link .*", section)
+    assert len(printed) == len(links)
+    for line, link in zip(printed, links):
+        period = link.new_rows[0][2] if link.new_rows else f"sum of {link.new_year}"
+        pattern = rf"Link {period} +# \({link.old_year}=100\) = # \({link.new_year}=100\)$"
+        assert figures(pattern, line) == link_points(link, tables)
+
+
+def audit_mean(section, label, months, index, tables, spans):
+    assert re.findall(label + r" (\d+-\d+)", section) == months
     levels = []
-    for month, value, year, shown in readings:
-        base_year = int(year or 2015)
-        assert exact(value) == exact(tables[index, base_year, month])
-        levels.append(exact(value) * factors[base_year])
-        assert exact(shown or value) == rounded(levels[-1], 4)
-    return sum(levels) / len(levels)
+    for month in months:
+        row, links = find_row(index, month, spans)
+        level = exact(tables[row])
+        pattern, expected = f"{label} {month} +#", [level]
+        if links:
+            pattern += rf" \({row[1]}=100\)" + " × # / #" * len(links) + " ≈ #"
+            for old, new in (link_points(link, tables) for link in reversed(links)):
+                level *= old / new
+                expected += [old, new]
+            expected.append(rounded(level, 4))
+        assert figures(pattern + "\n", section) == expected
+        levels.append(level)
+    mean = sum(levels) / len(levels)
+    if len(months) > 1:
+        assert figures(label + " mean +≈ #", section) == [rounded(mean, 4)]
+    return mean
 
 
 def audit_change(section, ratio, limits):
@@ -116,11 +162,13 @@ def audit_change(section, ratio, limits):
     assert factor == rounded(ratio, 6) == 1 + change / 100
     if "threshold" in limits:
         threshold = exact(limits["threshold"]["percent"])
+        outcome = "exceeded, so the whole change counts"
         if abs(change) <= threshold:
-            change = Fraction(0)
+            change, outcome = Fraction(0), "not exceeded"
         elif limits["threshold"]["counts"] == "excess":
             change -= threshold if change > 0 else -threshold
-        assert figures(r"After threshold +#% \(#%", section) == [change, threshold]
+            outcome = "exceeded, so the excess counts"
+        assert figures(rf"After threshold +#% \(#% {outcome}\)", section) == [change, threshold]
     if "max_rise" in limits:
         assert figures("#% up", section) == [exact(limits["max_rise"])]
         change = min(change, exact(limits["max_rise"]))
@@ -132,20 +180,19 @@ def audit_change(section, ratio, limits):
     return 1 + change / 100
 
 
-def audit_quote(text, month, contract, tables):
+def audit_quote(text, month, contract, tables, spans):
     """Returns the unit price."""
-    def ending(last):
-        return [month_text(last - back) for back in reversed(range(contract["average_months"]))]
-
     [product] = contract["products"]
     *index_sections, shares_section, price_section = text.split("\n\n")[1 : len(INDEXES) + 3]
-    current_months = ending(max(month - contract["lag_months"], BASE_MONTH))
+    base_months, months = selected_months(contract, BASE_MONTH), selected_months(contract, month)
     total = exact(product["fixed_percent"])
     assert figures("fixed +#% +# +#%", shares_section) == [total, 1, total]
     for share, section in zip(product["shares"], index_sections):
         index, percent = share["index"], exact(share["percent"])
-        base = audit_mean(section, "Base", ending(BASE_MONTH), index, tables)
-        current = audit_mean(section, "Current", current_months, index, tables)
+        assert section.startswith(f"  Index {index} (2015=100)\n")
+        audit_links(section, find_row(index, months[-1], spans)[1], tables)
+        base = audit_mean(section, "Base", base_months, index, tables, spans)
+        current = audit_mean(section, "Current", months, index, tables, spans)
         factor = audit_change(section, current / base, share["limits"])
         assert figures(index + " +#% +# +#%", shares_section) == [percent, factor, percent * factor]
         total += percent * factor
@@ -158,8 +205,45 @@ def audit_quote(text, month, contract, tables):
     return price
 
 
-def audit(rng):
-    contract, tables = random_contract(rng), random_tables(rng)
+def priced_months(order):
+    months = {"delivery date": order.delivered}
+    if order.delivered > order.due and not order.is_excused:
+        months["due date"] = order.due
+    return months
+
+
+def audit_statement(text, order, contract, tables, spans):
+    heading, *quotes = text.split("Price on the ")
+    delay = ", after an excused delay" if order.is_excused else ", delayed by the supplier"
+    assert dict(re.findall("(.+?)  +(.+)", heading)) == {
+        "Contract": contract["name"],
+        "Base month": contract["base_month"],
+        "Index lag": f"{contract['lag_months']} month" + "s" * (contract["lag_months"] != 1),
+        "Product": "head",
+        "Due": date_text(order.due),
+        "Delivered": date_text(order.delivered) + (delay if order.delivered > order.due else ""),
+    }
+
+    months, prices = priced_months(order), []
+    assert len(quotes) == len(months)
+    assert ("the lower of the two prices" in text) == ("due date" in months)
+    for quote, (occasion, month) in zip(quotes, months.items()):
+        assert quote.startswith(f"{occasion}, {date_text(month)}\n")
+        prices.append(audit_quote(quote, month, contract, tables, spans))
+    expected = [order.quantity, min(prices), order.quantity * min(prices)]
+    assert figures("Invoice: # × EUR # = EUR #", text) == expected
+
+
+def needed_rows(order, contract, spans):
+    rows = set()
+    for priced in [BASE_MONTH, *priced_months(order).values()]:
+        for index, month in itertools.product(INDEXES, selected_months(contract, priced)):
+            row, links = find_row(index, month, spans)
+            rows.update([row], *(link.old_rows + link.new_rows for link in links))
+    return rows
+
+
+def run_program(order, contract, tables):
     with open("contract.json", "w") as file:
         json.dump(contract, file)
     with open("indexes.csv", "w") as file:
@@ -167,23 +251,41 @@ def audit(rng):
         for key, value in tables.items():
             print(*key, value, sep=",", file=file)
 
-    due, delivered = rng.randint(BASE_MONTH, LAST_MONTH), rng.randint(BASE_MONTH, LAST_MONTH)
-    quantity = rng.randint(1, 500)
-    text = subprocess.check_output(
-        [os.environ["PROGRAM"], "contract.json", "indexes.csv", "head", f"{month_text(delivered)}-15"]
-        + ["--due", f"{month_text(due)}-15", "--quantity", str(quantity)],
+    return subprocess.run(
+        [os.environ["PROGRAM"], "contract.json", "indexes.csv", "head", date_text(order.delivered)]
+        + ["--due", date_text(order.due), "--quantity", str(order.quantity)]
+        + ["--excused"] * order.is_excused,
+        capture_output=True,
         encoding="utf-8",
     )
+
+
+def audit(order, contract, tables):
+    """Returns whether the delivery got a price."""
+    spans = series_spans(tables)
+    missing = needed_rows(order, contract, spans) - tables.keys()
+    outcome = run_program(order, contract, tables)
     try:
-        quotes = text.split("Price on the ")[1:]
-        months = [delivered, due] if delivered > due else [delivered]
-        assert len(quotes) == len(months)
-        price = min(audit_quote(*each, contract, tables) for each in zip(quotes, months))
-        assert figures("Invoice: # × EUR # = EUR #", text) == [quantity, price, quantity * price]
+        if missing:
+            assert (outcome.returncode, outcome.stdout) == (1, "")
+            reasons = ["{} ({}=100) has no value for {}".format(*row) for row in missing]
+            assert any(reason in outcome.stderr for reason in reasons)
+        else:
+            assert (outcome.returncode, outcome.stderr) == (0, "")
+            audit_statement(outcome.stdout, order, contract, tables, spans)
     except AssertionError:
-        print(text)
+        print(outcome.stdout, outcome.stderr)
         raise
+    return not missing
 
 
 for seed in range(500):
-    audit(random.Random(seed))
+    rng = random.Random(seed)
+    contract, tables = random_contract(rng), random_tables(rng)
+    due, delivered = rng.randint(BASE_MONTH, LAST_MONTH), rng.randint(BASE_MONTH, LAST_MONTH)
+    order = Order(due, delivered, quantity=rng.randint(1, 500), is_excused=rng.random() < 0.2)
+    assert audit(order, contract, tables)
+
+    # Losing a row that was used usually loses the price. At a series' end, it may just move a link.
+    del tables[rng.choice(sorted(needed_rows(order, contract, series_spans(tables))))]
+    audit(order, contract, tables)
