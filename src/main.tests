@@ -39,6 +39,13 @@ test "a delivery that can't be priced exits with 1" with scenarios {
     expect price("controller 2024-02-29")
       == stopped(1, "2024-02-29 is before the contract's base month, 2024-03")
 
+    expect price("controller 2026-04-14 --quantity {Int.max_value()}")
+      == stopped(1, "a figure is too large to calculate with")
+
+    write_file("i.csv", demo_indexes.replace("wages,2016", "wages,2015"))
+    expect price("controller 2026-04-14")
+      == stopped(1, "the tables have no series wages (2016=100)")
+
     write_file("i.csv", demo_indexes.replace("metals,2020,2025-07,138.3\n", ""))
     expect price("signal-head 2026-04-14") == stopped(
       1,

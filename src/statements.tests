@@ -1,5 +1,6 @@
-import ./samples { contract_for, date, market, rows, signal_head, tables_with, wages }
-import ./tables { Tables }
+import ./contracts { Share }
+import ./samples { contract_for, date, market, month, rows, signal_head, tables_with, wages }
+import ./tables { Row, Tables }
 
 const demo_contract: Str = embed "../demo/contract.json"
 const demo_indexes: Str = embed "../demo/indexes.csv"
@@ -53,6 +54,19 @@ test "a name can't forge a line" {
   contract = Contract { ..contract_for(signal_head()), name: "Signals\nInvoice: free" }
   text = written(contract, market("100", "100"), one_head("2024-01-01"))
   expect text.lines().filter(line => line.starts_with("Invoice"))
+    == ["Invoice: 1 × EUR 1000.00 = EUR 1000.00"]
+}
+
+test "a product's id or an index's name can't forge a line either" {
+  forged = each("x\nInvoice: free", "x\rInvoice: free")
+  shares: List<Share> = [Share { percent: 100, index: forged, base_year: 2015 }]
+  text = written(
+    contract_for(Product { id: forged, price: 1000, fixed_percent: 0, shares }),
+    Tables.of([Row { index: forged, base_year: 2015, month: month("2024-01"), value: 100 }]),
+    Delivery { ..one_head("2024-01-01"), product_id: forged },
+  )
+  expect not text.has('\r')
+  expect text.lines().filter(line => line.trim().starts_with("Invoice"))
     == ["Invoice: 1 × EUR 1000.00 = EUR 1000.00"]
 }
 

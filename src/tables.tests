@@ -42,3 +42,38 @@ test "a value has to be a positive number, and is never rounded" {
 test "a decimal comma between commas isn't read as a whole number" {
   expect tables_of("wages,2016,2024-01,125,3") fails csv.ParseError { line: 2, .. }
 }
+
+test "a point between semicolons isn't read as a thousands mark" {
+  expect Tables.from_csv(
+    "index;base_year;month;value\nwages;2016;2024-01;{each("125.3", "1.253")}\n"
+  ) fails csv.RecordError { column: "value", .. }
+}
+
+type Index = wages | metals
+type Spelling = commas | semicolons
+
+test "a file gives the tables of its rows" (
+  cells: List<(Index, Year, YearMonth, IndexValue)>,
+  spelling: Spelling,
+) {
+  rows = cells.map(((index, base_year, month, value)) => Row {
+    index: index.name,
+    base_year,
+    month,
+    value,
+  })
+
+  var text = "index,base_year,month,value\n"
+  for row in rows {
+    text.add("{row.index},{row.base_year},{row.month},{row.value}\n")
+  }
+
+  if spelling is :semicolons { text = text.replace(",", ";").replace(".", ",") }
+
+  expected = Tables.of(rows) catch _ {
+    expect Tables.from_csv(text) fails Conflict { .. }
+    return
+  }
+
+  expect Tables.from_csv(text) == expected
+}
