@@ -121,8 +121,8 @@ pub proof fn a_delay_never_pays(contract: Contract, tables: Tables, late: Delive
   }
 }
 
-// So the comparison above is never empty. The only exception is an on-time total that's too large
-// for Euros, which is then more than the late one too.
+// A late delivery that has a price has an on-time price too, unless that total is too large for
+// Euros. It's then more than the late one anyway.
 pub proof fn a_late_price_has_an_on_time_price(contract: Contract, tables: Tables, late: Delivery) {
   require late.delivered > late.due, not late.is_delay_excused
 

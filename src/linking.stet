@@ -114,7 +114,6 @@ pub fn read_month(chain: [Series], month: YearMonth) -> Reading {
     invariant every earlier in 0..current { chain[earlier].last_month < month }
     invariant lead_to(links, chain, current) and has_scale(chain, current)
     invariant factor.ratio() == product_of(links) and factor.ratio() == scale(chain, current)
-    invariant if month <= chain[0].last_month { current == 0 and factor.equals(1, 1) }
     invariant every index: Underlying {
       if index.is_behind(chain) {
         factor.equals(index.point(chain[current]), index.point(chain[0]))
@@ -138,6 +137,7 @@ pub fn read_month(chain: [Series], month: YearMonth) -> Reading {
           .equals(Ratio { top: index.point(chain[next]), bottom: index.point(chain[0]) })
       }
     } by {
+      // The older series' point cancels out. Without this step, the search is long.
       link_converts_points(
         factor,
         link,

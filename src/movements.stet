@@ -201,7 +201,6 @@ proof fn sum_takes_one_more(levels: [Ratio], earlier: Fraction, level: Fraction,
   require earlier.ratio().equals(sum_of(levels)), total.is_sum_of(earlier, level)
   claim total.ratio().equals(sum_of(levels + [level.ratio()]))
 
-  ratios.equals_add_alike(earlier.ratio(), sum_of(levels), level.ratio(), level.ratio())
   ratios.equality_is_transitive(
     total.ratio(),
     earlier.ratio().plus(level.ratio()),
@@ -212,15 +211,6 @@ proof fn sum_takes_one_more(levels: [Ratio], earlier: Fraction, level: Fraction,
 proof fn equals_change_alike(change: Change, a: Ratio, b: Ratio) {
   require a.bottom > 0, b.bottom > 0, a.equals(b), is_ratio(change, a.top, a.bottom)
   claim is_ratio(change, b.top, b.bottom)
-
-  one = hundred_percent.units
-  fractions.equal_fractions_round_alike(
-    one + change.units,
-    one * a.top,
-    a.bottom,
-    one * b.top,
-    b.bottom,
-  )
 }
 
 // Two means that are on the same scale have the ratio of their totals.

@@ -189,6 +189,5 @@ proof fn weighting_keeps_a_bound(product: Product, lines: [Line], bound: Int) {
     )
     prove lines.sum(line => bound * line.share.percent.units)
       == bound * lines.sum(line => line.share.percent.units)
-    prove lines.sum(line => line.share.percent.units) <= one
   }
 }

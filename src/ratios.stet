@@ -32,8 +32,6 @@ pub spec fn mean_of(ratios: [Ratio]) -> Ratio { sum_of(ratios).times(1, ratios.s
 pub proof fn equality_is_transitive(a: Ratio, middle: Ratio, b: Ratio) {
   require middle.bottom > 0, a.equals(middle), middle.equals(b)
   claim a.equals(b)
-
-  prove (a.top * b.bottom) * middle.bottom == (b.top * a.bottom) * middle.bottom
 }
 
 pub proof fn equals_add_alike(a: Ratio, b: Ratio, a_more: Ratio, b_more: Ratio) {

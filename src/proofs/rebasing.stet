@@ -21,10 +21,7 @@ pub proof fn each_step_is_a_published_one(chain: [Series], month: YearMonth, nex
       and has_level(chain, next)
       and source(chain, next) is some(at)
       and chain[at].first_month < next {
-    if source(chain, month) != at {
-      prove month == chain[predecessor(chain, at)].last_month
-      series_agree_where_they_are_linked(chain, at)
-    }
+    if source(chain, month) != at { series_agree_where_they_are_linked(chain, at) }
 
     same_scale_cancels(
       linked_level(chain, month),
@@ -42,8 +39,6 @@ pub proof fn series_agree_where_they_are_linked(chain: [Series], at: Int) {
   spec month = chain[predecessor(chain, at)].last_month
 
   claim linked_level(chain, month).equals(scale(chain, at).times(points(chain[at], month), 1))
-
-  prove source(chain, month) == predecessor(chain, at)
 }
 
 proof fn same_scale_cancels(level: Ratio, factor: Ratio, then: Int, now: Int) {
@@ -70,7 +65,6 @@ proof fn new_series_change_no_scale(chain: [Series], count: Int, at: Int) {
   claim has_scale(chain[..count], at) == has_scale(chain, at)
 
   if at > 0 {
-    prove predecessor(chain[..count], at) == predecessor(chain, at)
     new_series_change_no_scale(chain, count, predecessor(chain, at))
   }
 }

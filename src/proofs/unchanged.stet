@@ -148,14 +148,6 @@ proof fn repeated_rows_are_unchanged(
       }
     }
 
-    prove every at, month in base {
-      chain[0].values.has(month) and chain[0].values.get(current[at]) == chain[0].values.get(month)
-    }
-
-    prove every at, month in base {
-      linked_level(chain, current[at]) == linked_level(chain, month)
-    }
-
     prove current.map(month => linked_level(chain, month))
       == base.map(month => linked_level(chain, month))
   }
@@ -179,6 +171,7 @@ proof fn still_series_are_unchanged(
     if month <= current[at] {
       still_series_keep_their_level(chain, first, last, month, current[at])
     } else {
+      // The same holds with the months the other way round.
       still_series_keep_their_level(chain, first, last, current[at], month)
     }
   }
@@ -203,9 +196,8 @@ proof fn still_series_keep_their_level(
 
   if source(chain, now) is some(at) {
     prove is_flat(chain[at], first, last)
-    if source(chain, then) == at {
-      prove points(chain[at], now) == points(chain[at], then)
-    } else {
+    if source(chain, then) != at {
+      // Nothing moved until the predecessor ended, and nothing has moved since.
       older = predecessor(chain, at)
       ended = chain[older].last_month
       prove source(chain, ended) == older
