@@ -71,23 +71,54 @@ over the new base year stands for 100, so those twelve months have to be in the 
 
 ## What's proved, and what's tested
 
-Proved for every input that gets a price:
-- The months that are selected follow the contract's lag and average. Each month's value is one that
-  a series has for that very month.
-- If every index stands at its base level after linking, the price is exactly the original price.
-  A price rises only if an index rose, and falls only if one fell.
-- If an index's series show the same underlying levels on different scales, the measured change is
-  the underlying one to four decimal places, however often it was rebased. That assumes that a series
-  with no overlap does average 100 in its base year. Rounding in the published values can't be undone.
-- A later series never changes a month that the contract's own series has.
-- The price follows the formula above with its thresholds and caps. It stays within the product's
-  caps to the nearest cent, and doesn't move within the product's threshold.
-- A delivery that the supplier delayed never costs more than the same delivery on its due date.
+The proofs run from `Tables.of(rows)` and a `Contract` to the `Invoice`. Unless a line says otherwise,
+they hold for any index values, including rounded series that disagree where they overlap.
 
-Checked whenever a product is read or built: its shares total exactly 100%. A file that breaks this
-is refused, and code that builds such a product panics.
+**From the rows to an index's change**
+- The tables hold just the rows that they were given, and refuse them only if two contradict each
+  other. A share gets all of its own index's rows from its base year on, and no others.
+- The months that are selected follow the contract's lag and average. Each is read from the first
+  series that hasn't ended by then, and each link uses the months that are described above.
+- A month's level is its published value times its links, and an average is the exact mean of its
+  months. The change is the ratio of the two means, as a percentage rounded to four places.
 
-Only tested: reading the two files and finding an index's series in them, linking and averaging where
-overlapping series disagree, that complete data does get a price, the printed calculation, and the
-command. Prices are compared with a plain model under random rebasing, and test/audit.py recomputes
-500 printed calculations from their own figures.
+**Rebasing**
+- From one month to the next, the linked index moves exactly as one published series does. The
+  exception is the step into a series with no overlap, which rests on its base year averaging 100.
+- Adding a series with a later base year changes no month that could be read without it.
+- If the series show exactly the same underlying levels on different scales, and one with no overlap
+  does average 100 in its base year, the change is the underlying one. Rounding in the published
+  values can't be undone, so for real series that's only approximately so.
+
+**The price**
+- It follows the formula above with its thresholds and caps. It stays within the product's caps to
+  the nearest cent, and doesn't move within the product's threshold. It rises only if an index rose,
+  and falls only if one fell.
+- It's exactly the original price if each index's linked mean is its base mean. That's so whenever
+  the named series' rows for the current months repeat those for the base months. It's also so if no
+  series moves from the first base month to the last current one, whatever value each stands at.
+  There, a series with no overlap has to stand at 100, and the old one at its mean for that base year.
+- A delivery that the supplier delayed never costs more than the same delivery on its due date. If
+  the late one has a price, so does the on-time one, unless its total is too large to hold.
+- An invoice's `delivery` is the one that was asked about, `as_delivered` and `as_due` are the
+  calculations for its dates, and the billed price is theirs: the lower one, if the supplier was late.
+
+**Whether there's a price**
+- If a value that the price needs is missing, even one for a link, there's no price.
+- If they're all there, a product of the contract gets a price on any date from the base month on,
+  unless a figure is too large. None is, while index values are at most a trillion, no index has grown
+  more than a thousandfold, and the order is worth at most a trillion euros at its original price.
+- `invoice` always ends with an invoice or a refusal, unless it runs out of memory or stack.
+
+The claims' terms are in [levels.stet](src/levels.stet) and [coverage.stet](src/coverage.stet), and
+`stet prove --list-claims` lists the claims. They rely on those of Stet's own libraries.
+
+**Checked at run time,** whenever a product is read or built: its shares total exactly 100%. A file
+that breaks this is refused, and code that builds such a product panics. The same goes for a
+contract's products having different ids.
+
+**Only tested:** reading the JSON and the CSV, which missing value a refusal names, the printed
+calculation, and the command. `statement` prints whatever `Invoice` it's given, even one that a
+caller has edited. Prices are compared with a plain model under random rebasing. test/audit.py checks
+500 printed calculations against rounded tables, choosing the links itself, and then tries each again
+with a row missing.
