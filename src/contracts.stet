@@ -50,3 +50,10 @@ pub fn Contract.from_json(text: Str) -> Contract { json.decode_strict<Contract>(
 pub proof fn shares_total_hundred_percent(product: Product) {
   claim product.fixed_percent + product.shares.sum(share => share.percent) == 100
 }
+
+pub proof fn an_id_names_one_product(contract: Contract, product: Product) {
+  require contract.products.has(product)
+  claim every other in contract.products {
+    if other.id == product.id { other == product }
+  }
+}

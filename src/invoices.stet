@@ -98,6 +98,10 @@ pub fn invoice(contract: Contract, tables: Tables, delivery: Delivery) -> Invoic
 
   product = contract.products.first_where(product => product.id == delivery.product_id)
     else fail Refusal.unknown_product(delivery.product_id)
+
+  // No other product has this id.
+  proof contracts.an_id_names_one_product(contract, product)
+
   as_delivered = quote(contract, tables, product, delivery.delivered)
   as_due: Quote? = if delivery.is_late() and not delivery.is_delay_excused {
     quote(contract, tables, product, delivery.due)
@@ -107,6 +111,13 @@ pub fn invoice(contract: Contract, tables: Tables, delivery: Delivery) -> Invoic
 
   var unit_price = as_delivered.unit_price
   if as_due is some(on_time) { unit_price = min(unit_price, on_time.unit_price) }
+
+  // An ordinary order's total grows no more than its unit price does.
+  prove if unit_price.units <= levels.ordinary_growth * product.price.units {
+    unit_price.units * delivery.quantity
+      <= levels.ordinary_growth * (product.price.units * delivery.quantity)
+  }
+
   cents = unit_price.units.checked_mul(delivery.quantity) else fail Refusal.too_large
   Invoice { product, delivery, as_delivered, as_due, unit_price, total: Euros.units(cents) }
 }

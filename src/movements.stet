@@ -176,6 +176,10 @@ fn average(chain: [Series], months: [YearMonth]) -> Average {
     readings.push(reading)
   }
 
+  // The readings' levels are the tables' own, and each of them is positive.
+  prove mean_level(chain, months) == mean_of(levels_of(readings))
+  prove sum_of(levels_of(readings)).is_positive()
+
   Average { readings, level: total.over(Fraction(months.size)) }
 }
 

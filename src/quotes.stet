@@ -89,6 +89,17 @@ pub fn quote(contract: Contract, tables: Tables, product: Product, date: Date) -
 
   base = base_months(contract)
   current = delivery_months(contract, date)
+
+  // These are the months that is_complete is about.
+  prove base == months.base_period(contract) and current == months.current_period(contract, date)
+  prove if is_complete(contract, tables, product, date) {
+    every share in product.shares {
+      tables.chain(share.index, share.base_year) is some(chain)
+        and has_levels(chain, base)
+        and has_levels(chain, current)
+    }
+  }
+
   lines = product.shares.map(share => line_for(share, tables, base, current))
   change = product.limits.apply(total_change(product, lines))
   unit_price = adjusted(product.price, change.counted)
