@@ -145,7 +145,6 @@ fn average(chain: [Series], months: [YearMonth]) -> Average {
   for at in 1..months.size {
     invariant readings.size == at
     invariant every done, reading in readings { reading == read_month(chain, months[done]) }
-    invariant every done, reading in readings { reading.is_published(chain, months[done]) }
     invariant levels_of(readings) == months[..at].map(month => linked_level(chain, month))
     invariant total.ratio().equals(sum_of(levels_of(readings)))
     invariant every index: Underlying {

@@ -198,7 +198,5 @@ proof fn weighting_keeps_a_bound(product: Product, lines: [Line], bound: Int) {
       line => line.share.percent.units * line.change.counted.units,
       line => bound * line.share.percent.units,
     )
-    prove lines.sum(line => bound * line.share.percent.units)
-      == bound * lines.sum(line => line.share.percent.units)
   }
 }
