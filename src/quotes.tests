@@ -1,5 +1,5 @@
 import ./limits { Limits, Threshold }
-import ./samples { contract_for, date, market, signal_head, tables_with }
+import ./samples { contract_for, date, market, rows, signal_head, tables_with, wages }
 
 fn february_price(product: Product, tables: Tables) -> Price {
   quote(contract_for(product), tables, product, date("2024-02-15")).unit_price
@@ -13,6 +13,20 @@ test "each share follows its own index" {
 test "unchanged indexes return any price exactly" (price: Price, limits: Limits) {
   product = Product { ..signal_head(), price, limits }
   expect february_price(product, market("123.7 123.7", "99.1 99.1")) == price
+}
+
+test "two series that drifted apart before the contract don't move its price" {
+  // Since 2020, the old series has risen by 20% and the new one by 25%. Neither moves any more.
+  older = wages(2015, "2020-01", "110 ".repeat(12)) + wages(2015, "2024-01", "132")
+  newer = wages(2020, "2024-02", "125")
+  metals = rows("metals", 2020, "2024-01", "100 100")
+  expect february_price(
+    signal_head(),
+    tables_with([older, newer, metals]),
+  ) fails Refusal.missing_link_value("wages", 2020, YearMonth { year: 2024, month: 1 })
+
+  in_common = wages(2020, "2024-01", "125")
+  expect february_price(signal_head(), tables_with([older, in_common, newer, metals])) == 1000
 }
 
 test "a share's limits apply to its index, before it's weighted" {
