@@ -2,7 +2,8 @@
 part of linking
 
 // From one month to the next, the linked index moves just as one published series does. That
-// includes the step across a link, unless the new series only begins after it.
+// includes the step across a link, except from a base year into a series that begins right after
+// it.
 pub proof fn each_step_is_a_published_one(chain: [Series], month: YearMonth, next: YearMonth) {
   require chain.size > 0, month.months_until(next) == 1
 
@@ -13,6 +14,8 @@ pub proof fn each_step_is_a_published_one(chain: [Series], month: YearMonth, nex
           chain[at].values.has(month)
             and now.level.ratio()
               .equals(then.level.ratio().times(points(chain[at], next), points(chain[at], month)))
+        } else {
+          month == YearMonth { year: chain[at].base_year, month: 12 }
         }
     }
   }
@@ -29,6 +32,22 @@ pub proof fn each_step_is_a_published_one(chain: [Series], month: YearMonth, nex
       points(chain[at], month),
       points(chain[at], next),
     )
+  }
+}
+
+// Each series on the way to a reading is linked just where it takes over: in its predecessor's last
+// month, or in the base year that ends then. So the two have had no time to drift apart.
+pub proof fn no_link_is_out_of_date(chain: [Series], month: YearMonth, at: Int) {
+  require at > 0, levels.takes_over(chain, at)
+
+  spec ended = chain[predecessor(chain, at)].last_month
+
+  claim if ended < month and read_month(chain, month) returns _ {
+    chain[at].values.has(ended) or ended == YearMonth { year: chain[at].base_year, month: 12 }
+  }
+
+  if ended < month and has_level(chain, month) and source(chain, month) is some(last) {
+    levels.earlier_links_are_needed(chain, at, last)
   }
 }
 
