@@ -65,9 +65,10 @@ Each of the limits is optional, and the threshold applies before the caps.
 They're CSV with the columns `index,base_year,month,value`, as in
 [demo/indexes.csv](demo/indexes.csv). Semicolons with decimal commas work too.
 
-A series is used up to its last month in the tables, and then the next base year's takes over. If
-that one starts by then, the two are linked in that month. If it starts later, the old series' mean
-over the new base year stands for 100, so those twelve months have to be in the tables.
+A series is used up to its last month in the tables, and then the next base year's takes over. The
+two are linked in that month, so both need a value for it. There's one exception, for an old series
+that ends with the new base year and a new one that starts after it. The old series' mean over that
+year then stands for 100, so those twelve months have to be in the tables.
 
 ## What's proved, and what's tested
 
@@ -84,7 +85,8 @@ they hold for any index values, including rounded series that disagree where the
 
 **Rebasing**
 - From one month to the next, the linked index moves exactly as one published series does. The
-  exception is the step into a series with no overlap, which rests on its base year averaging 100.
+  exception is the step from a base year into a series with no overlap, which rests on that year
+  averaging 100. No link is older than the last month of the series that it replaces.
 - Adding a series with a later base year changes no month that could be read without it.
 - If the series show exactly the same underlying levels on different scales, and one with no overlap
   does average 100 in its base year, the change is the underlying one. Rounding in the published

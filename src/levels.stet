@@ -89,7 +89,7 @@ pub spec fn can_link(older: Series, newer: Series) -> Bool {
   if overlap(older, newer) {
     newer.values.has(older.last_month)
   } else {
-    has_year(older, newer.base_year)
+    older.last_month.year == newer.base_year and has_year(older, newer.base_year)
   }
 }
 

@@ -179,7 +179,10 @@ fn link_between(older: Series, newer: Series) -> Link {
 
   old_base_year = older.base_year
   new_base_year = newer.base_year
-  if newer.first_month <= older.last_month {
+
+  // Once the base year is over, the two series drift apart. A link by that year would then count
+  // the drift as a movement, so only a month in common will do.
+  if newer.first_month <= older.last_month or older.last_month.year > new_base_year {
     month = older.last_month
     return Link {
       old_base_year,

@@ -59,6 +59,15 @@ test "a gap in the overlap is refused, and no other link is tried" {
   expect level(chain, "2021-03") fails Refusal.missing_link_value("wages", 2020, _)
 }
 
+test "a base year is no link once the old series has gone on past it" {
+  chain = wage_chain([
+    wages(2015, "2020-01", "120 ".repeat(13)),
+    wages(2020, each("2021-02", "2021-03"), "100 100"),
+  ])
+  expect level(chain, "2021-01") == 120
+  expect level(chain, "2021-03") fails Refusal.missing_link_value("wages", 2020, _)
+}
+
 test "eleven months don't make a base year" {
   chain = wage_chain([wages(2015, "2020-02", "120 ".repeat(11)), wages(2020, "2021-01", "100")])
   expect level(chain, "2021-01") fails Refusal.missing_link_value("wages", 2015, _)

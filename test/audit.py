@@ -112,7 +112,7 @@ def find_row(index, month, spans):
     for new in BASE_YEARS[1:]:
         (_, ended), (first, last) = spans[index, old], spans[index, new]
         if ended < min(month, last):
-            if first <= ended:
+            if first <= ended or ended > f"{new}-12":
                 links.append(Link(old, new, [(index, old, ended)], [(index, new, ended)]))
             else:
                 year = [(index, old, month_text(new * 12 + each)) for each in range(12)]
