@@ -1,12 +1,9 @@
 // The command that drives the library. It's the only module that reads or prints anything.
 import cli
+import indexed_prices { Contract, Delivery, Quantity, Tables, statement }
 import io
 import system
 import time { Date }
-import ./contracts { Contract }
-import ./invoices { Delivery, Quantity }
-import ./statements { statement }
-import ./tables { Tables }
 
 // Prices a delivery under an indexed contract, and prints the calculation.
 data Options {
@@ -53,7 +50,7 @@ fn main() -> u8 {
     is_delay_excused: options.excused,
   }
 
-  invoice = invoices.invoice(contract, tables, delivery) catch refusal {
+  invoice = indexed_prices.invoice(contract, tables, delivery) catch refusal {
     return report(exit_refused, "{refusal}")
   }
 
