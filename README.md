@@ -20,12 +20,12 @@ delivery can't be priced, 2 for a bad file or option, and 3 if output was lost.
 
 ## The library
 
+In your own project, run `stet add DIR signals/indexed_prices`, where DIR is this folder. You can then
+use all that [indexed_prices.stet](indexed_prices.stet) lists.
+
 ```stet
+import signals/indexed_prices { Contract, Delivery, Tables, invoice, statement }
 import time { Date }
-import /src/contracts { Contract }
-import /src/invoices { Delivery, invoice }
-import /src/statements { statement }
-import /src/tables { Tables }
 
 pub fn print_bill(contract_json: Str, indexes_csv: Str, due: Date, delivered: Date) {
   contract = Contract.from_json(contract_json)

@@ -45,7 +45,9 @@ fn has_distinct_ids(products: [Product]) -> Bool {
 }
 
 // An unknown field is refused, since a misspelled term would otherwise be left out of the price.
-pub fn Contract.from_json(text: Str) -> Contract { json.decode_strict<Contract>(text) }
+pub fn Contract.from_json(text: Str) -> Contract fails json.Error {
+  json.decode_strict<Contract>(text)
+}
 
 pub proof fn shares_total_hundred_percent(product: Product) {
   claim product.fixed_percent + product.shares.sum(share => share.percent) == 100

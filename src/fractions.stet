@@ -7,7 +7,7 @@ pub type Fraction { pub readonly numerator: Integer, pub readonly denominator: I
 
 pub spec fn Fraction.top(self) -> Int { @numerator.value() }
 pub spec fn Fraction.bottom(self) -> Int { @denominator.value() }
-pub spec fn Fraction.ratio(self) -> Ratio { Ratio { top: @top(), bottom: @bottom() } }
+internal spec fn Fraction.ratio(self) -> Ratio { Ratio { top: @top(), bottom: @bottom() } }
 
 // Whether this fraction is exactly `top / bottom`.
 pub spec fn Fraction.equals(self, top: Int, bottom: Int) -> Bool {

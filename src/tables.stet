@@ -98,7 +98,7 @@ fn Series.add(edit self, row: Row) {
 }
 
 // The rows may be in any order, and may be repeated.
-pub fn Tables.of(rows: [Row]) -> Tables {
+pub fn Tables.of(rows: [Row]) -> Tables fails Conflict {
   // No row is lost, and none is made up.
   claim if succeeds {
     every row: Row { result.has(row) == rows.has(row) }
@@ -159,7 +159,7 @@ fn add_to_chain(edit chain: List<Series>, row: Row) {
 
 // Reads the columns index, base_year, month and value. A file that's separated by semicolons has
 // decimal commas, as an Austrian spreadsheet writes it.
-pub fn Tables.from_csv(text: Str) -> Tables {
+pub fn Tables.from_csv(text: Str) -> Tables fails Conflict | csv.ParseError | csv.RecordError {
   separator = csv.guess_separator(text)
   decimal_mark: csv.DecimalMark = if separator == ';' { :comma } else { :point }
   Tables.of(csv.decode<Row>(text, separator, csv.RecordOptions { trim_cells: true, decimal_mark }))

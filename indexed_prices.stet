@@ -1,0 +1,68 @@
+// Prices deliveries under indexed supply contracts. This is all that other projects can use.
+pub module
+
+import ./src/amounts
+import ./src/contracts
+import ./src/fractions
+import ./src/invoices
+import ./src/limits
+import ./src/linking
+import ./src/movements
+import ./src/quotes
+import ./src/refusals
+import ./src/statements
+import ./src/tables
+
+// Works out what a delivery costs, with every figure of the calculation.
+pub fn invoice(contract: Contract, tables: Tables, delivery: Delivery) -> Invoice fails Refusal {
+  claim same as invoices.invoice
+
+  invoices.invoice(contract, tables, delivery)
+}
+
+// Writes out that calculation, so that the city can repeat it from the published indexes.
+pub fn statement(contract: Contract, bill: Invoice) -> Text { statements.statement(contract, bill) }
+
+// Amounts.
+pub type Euros = amounts.Euros
+pub type Price = amounts.Price
+pub type Percent = amounts.Percent
+pub type Portion = amounts.Portion
+pub type Change = amounts.Change
+
+// A contract.
+pub type Contract = contracts.Contract
+pub type Product = contracts.Product
+pub type Share = contracts.Share
+pub type Name = contracts.Name
+pub type Lag = contracts.Lag
+pub type MonthCount = contracts.MonthCount
+pub type Limits = limits.Limits
+pub type Threshold = limits.Threshold
+pub type Counting = limits.Counting
+pub type Margin = limits.Margin
+
+// The index tables.
+pub type Tables = tables.Tables
+pub type Series = tables.Series
+pub type Row = tables.Row
+pub type Points = tables.Points
+pub type IndexValue = tables.IndexValue
+pub type Conflict = tables.Conflict
+
+// A delivery, and its invoice or refusal.
+pub type Delivery = invoices.Delivery
+pub type Quantity = invoices.Quantity
+pub type Invoice = invoices.Invoice
+pub type Refusal = refusals.Refusal
+
+// The figures in an invoice.
+pub type Quote = quotes.Quote
+pub type Line = quotes.Line
+pub type LimitedChange = limits.LimitedChange
+pub type Movement = movements.Movement
+pub type Average = movements.Average
+pub type Reading = linking.Reading
+pub type Link = linking.Link
+pub type Overlap = linking.Overlap
+pub type Fraction = fractions.Fraction
