@@ -23,3 +23,26 @@ END
 
 stet run src/main.stet > printed
 { echo 'Please pay EUR 31682.64.'; cat "$library/demo/late-delivery.txt"; echo; } | diff - printed
+
+# It can't print a calculation that the library didn't make: each of these fails to compile.
+expect_error() {
+  cat > src/misuse.stet <<END
+import signals/indexed_prices { Contract, Invoice, statement }
+
+pub fn misuse(take bill: Invoice, other: Contract) -> Text {
+  $2
+}
+END
+  if stet check src/misuse.stet > errors 2>&1; then
+    echo "this compiles: $2"
+    exit 1
+  fi
+
+  cat errors
+  grep -q "error: $1:" errors
+}
+
+expect_error private-field 'bill.delivery.quantity = 24; "{bill.total}"'
+expect_error private-field 'bill.unit_price = bill.as_delivered.unit_price; "{bill.total}"'
+expect_error private-field '"{Invoice { ..bill, as_due: none }.total}"'
+expect_error arg-count 'statement(other, bill)'
