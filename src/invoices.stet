@@ -3,7 +3,7 @@ part proofs/unchanged
 
 import time { Date, YearMonth }
 import ./amounts { Euros, Price }
-import ./contracts { Contract, Product, Share }
+import ./contracts { Contract, Lag, Name, Product, Share }
 import ./coverage { has_ordinary_indexes, has_unchanged_indexes, is_complete, ordinary_order }
 import ./quotes { Quote, quote }
 import ./refusals { Refusal }
@@ -19,13 +19,17 @@ pub data Delivery {
   is_delay_excused: Bool = false,  // The city or force majeure caused the delay.
 }
 
-pub data Invoice {
-  product: Product,
-  delivery: Delivery,
-  as_delivered: Quote,
-  as_due: Quote?,  // This is only worked out if the supplier was late.
-  unit_price: Price,
-  total: Price,
+// Only `invoice` makes one, and nobody can edit it, so its figures always belong together.
+pub type Invoice {
+  pub readonly contract_name: Name,
+  pub readonly base_month: YearMonth,
+  pub readonly lag_months: Lag,
+  pub readonly product: Product,
+  pub readonly delivery: Delivery,
+  pub readonly as_delivered: Quote,
+  pub readonly as_due: Quote?,  // This is only worked out if the supplier was late.
+  pub readonly unit_price: Price,
+  pub readonly total: Price,
 }
 
 pub fn Delivery.is_late(self) -> Bool { @delivered > @due }
@@ -80,7 +84,13 @@ pub fn invoice(contract: Contract, tables: Tables, delivery: Delivery) -> Invoic
       }
   }
 
-  // The calculation that the city gets is of this delivery, and of the price that's billed.
+  // The calculation that the city gets is of this contract and delivery, and of the billed price.
+  claim if succeeds {
+    result.contract_name == contract.name
+      and result.base_month == contract.base_month
+      and result.lag_months == contract.lag_months
+  }
+
   claim if succeeds {
     result.delivery == delivery
       and result.as_delivered == quote(contract, tables, result.product, delivery.delivered)
@@ -119,7 +129,17 @@ pub fn invoice(contract: Contract, tables: Tables, delivery: Delivery) -> Invoic
   }
 
   cents = unit_price.units.checked_mul(delivery.quantity) else fail Refusal.too_large
-  Invoice { product, delivery, as_delivered, as_due, unit_price, total: Euros.units(cents) }
+  Invoice {
+    contract_name: contract.name,
+    base_month: contract.base_month,
+    lag_months: contract.lag_months,
+    product,
+    delivery,
+    as_delivered,
+    as_due,
+    unit_price,
+    total: Euros.units(cents),
+  }
 }
 
 pub proof fn a_delay_never_pays(contract: Contract, tables: Tables, late: Delivery) {
