@@ -32,12 +32,13 @@ pub fn print_bill(contract_json: Str, indexes_csv: Str, due: Date, delivered: Da
   delivery = Delivery { product_id: "signal-head", quantity: 24, due, delivered }
   bill = invoice(contract, Tables.from_csv(indexes_csv), delivery)
   Console.print("Please pay EUR {bill.total}.")
-  Console.print(statement(contract, bill))
+  Console.print(statement(bill))
 }
 ```
 
-An `Invoice` holds every figure of the calculation. If there's no price, `invoice` fails with a
-[`Refusal`](src/refusals.stet). You can also build a `Contract` directly, and call `Tables.of(rows)`.
+An `Invoice` holds every figure of the calculation, which you can read but not edit. If there's no
+price, `invoice` fails with a [`Refusal`](src/refusals.stet). You can also build a `Contract`
+directly, and call `Tables.of(rows)`.
 
 ## The contract
 
@@ -102,8 +103,9 @@ they hold for any index values, including rounded series that disagree where the
   There, a series with no overlap has to stand at 100, and the old one at its mean for that base year.
 - A delivery that the supplier delayed never costs more than the same delivery on its due date. If
   the late one has a price, so does the on-time one, unless its total is too large to hold.
-- An invoice's `delivery` is the one that was asked about, `as_delivered` and `as_due` are the
-  calculations for its dates, and the billed price is theirs: the lower one, if the supplier was late.
+- An invoice names the contract and the delivery that were asked about, `as_delivered` and `as_due`
+  are the calculations for its dates, and the billed price is theirs: the lower one, if the supplier
+  was late.
 
 **Whether there's a price**
 - If a value that the price needs is missing, even one for a link, there's no price.
@@ -120,7 +122,7 @@ that breaks this is refused, and code that builds such a product panics. The sam
 contract's products having different ids.
 
 **Only tested:** reading the JSON and the CSV, which missing value a refusal names, the printed
-calculation, and the command. `statement` prints whatever `Invoice` it's given, even one that a
-caller has edited. Prices are compared with a plain model under random rebasing. test/audit.py checks
-500 printed calculations against rounded tables, choosing the links itself, and then tries each again
-with a row missing.
+calculation, and the command. Prices are compared with a plain model under random rebasing.
+test/audit.py checks 500 printed calculations against rounded tables, choosing the links itself, and
+then tries each again with a row missing. test/outside-caller.sh runs the example above in a project
+of its own.

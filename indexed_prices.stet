@@ -21,7 +21,7 @@ pub fn invoice(contract: Contract, tables: Tables, delivery: Delivery) -> Invoic
 }
 
 // Writes out that calculation, so that the city can repeat it from the published indexes.
-pub fn statement(contract: Contract, bill: Invoice) -> Text { statements.statement(contract, bill) }
+pub fn statement(bill: Invoice) -> Text { statements.statement(bill) }
 
 // Amounts.
 pub type Euros = amounts.Euros

@@ -54,7 +54,7 @@ fn main() -> u8 {
     return report(exit_refused, "{refusal}")
   }
 
-  io.write_stdout(statement(contract, invoice)) catch e {
+  io.write_stdout(statement(invoice)) catch e {
     return report(exit_output_lost, "the output is incomplete: {e}")
   }
 

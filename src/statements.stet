@@ -3,9 +3,9 @@ import printf { replace_control_chars }
 import time { Year }
 import unicode { Align, format_table }
 import ./amounts { Change, Percent }
-import ./contracts { Contract, Product }
+import ./contracts { Product }
 import ./fractions { Fraction }
-import ./invoices { Delivery, Invoice }
+import ./invoices { Invoice }
 import ./limits { LimitedChange, Limits }
 import ./linking { Link, Reading }
 import ./movements { Average }
@@ -17,8 +17,8 @@ const rounding_note = """
   to 6 places and prices to the cent, with a half going up. Prices are before VAT.
   """
 
-pub fn statement(contract: Contract, invoice: Invoice) -> Text {
-  var sections: List<Text> = [heading(contract, invoice.delivery)]
+pub fn statement(invoice: Invoice) -> Text {
+  var sections: List<Text> = [heading(invoice)]
   sections += quote_sections("delivery date", invoice.product, invoice.as_delivered)
   if invoice.as_due is some(as_due) {
     sections += quote_sections("due date", invoice.product, as_due)
@@ -32,7 +32,8 @@ pub fn statement(contract: Contract, invoice: Invoice) -> Text {
   sections.join("\n")
 }
 
-fn heading(contract: Contract, delivery: Delivery) -> Text {
+fn heading(invoice: Invoice) -> Text {
+  delivery = invoice.delivery
   delay = if not delivery.is_late() {
     ""
   } else if delivery.is_delay_excused {
@@ -43,9 +44,9 @@ fn heading(contract: Contract, delivery: Delivery) -> Text {
 
   format_table(
     [
-      ["Contract", contract.name],
-      ["Base month", "{contract.base_month}"],
-      ["Index lag", contract.lag_months.with_noun("month", "months")],
+      ["Contract", invoice.contract_name],
+      ["Base month", "{invoice.base_month}"],
+      ["Index lag", invoice.lag_months.with_noun("month", "months")],
       ["Product", delivery.product_id],
       ["Due", "{delivery.due}"],
       ["Delivered", "{delivery.delivered}{delay}"],

@@ -1,4 +1,5 @@
-import ./contracts { Share }
+import ./contracts { Contract, Share }
+import ./invoices { Delivery }
 import ./samples { contract_for, date, market, month, rows, signal_head, tables_with, wages }
 import ./tables { Row, Tables }
 
@@ -7,7 +8,7 @@ const demo_indexes: Str = embed "../demo/indexes.csv"
 const demo_statement: Str = embed "../demo/late-delivery.txt"
 
 fn written(contract: Contract, tables: Tables, delivery: Delivery) -> Text {
-  statement(contract, invoices.invoice(contract, tables, delivery))
+  statement(invoices.invoice(contract, tables, delivery))
 }
 
 fn one_head(on: Str) -> Delivery {
