@@ -93,6 +93,8 @@ pub fn measure(chain: [Series], base_months: [YearMonth], months: [YearMonth]) -
 
   proof ratios.equals_share_a_bound(measured, exact, ordinary_growth)
   change = change_between(base.level, current.level)
+
+  // The measured ratio equals the exact one, so they round to the same change.
   proof equals_change_alike(change, measured, exact)
   prove every index: Underlying {
     if index.is_behind(chain) {

@@ -92,6 +92,8 @@ pub fn quote(contract: Contract, tables: Tables, product: Product, date: Date) -
 
   // These are the months that is_complete is about.
   prove base == months.base_period(contract) and current == months.current_period(contract, date)
+
+  // So every line has what it needs. Without this step, the search is long.
   prove if is_complete(contract, tables, product, date) {
     every share in product.shares {
       tables.chain(share.index, share.base_year) is some(chain)
