@@ -88,27 +88,30 @@ they hold for any index values, including rounded series that disagree where the
 - From one month to the next, the linked index moves exactly as one published series does. The
   exception is the step from a base year into a series with no overlap, which rests on that year
   averaging 100. No link is older than the last month of the series that it replaces.
-- Adding a series with a later base year changes no month that could be read without it.
+- Adding a series whose base year is later than all of its index's others changes no month that could
+  be read without it. Adding one in between may, and so may adding months at either side of a link.
 - If the series show exactly the same underlying levels on different scales, and one with no overlap
   does average 100 in its base year, the change is the underlying one. Rounding in the published
   values can't be undone, so for real series that's only approximately so.
 
 **The price**
 - It follows the formula above with its thresholds and caps. It stays within the product's caps to
-  the nearest cent, and doesn't move within the product's threshold. It rises only if an index rose,
-  and falls only if one fell.
+  the nearest cent, and doesn't move while the rounded change is within the product's threshold. It
+  rises only if an index rose, and falls only if one fell.
 - It's exactly the original price if each index's linked mean is its base mean. That's so whenever
   the named series' rows for the current months repeat those for the base months. It's also so if no
   series moves from the first base month to the last current one, whatever value each stands at.
   There, a series with no overlap has to stand at 100, and the old one at its mean for that base year.
-- A delivery that the supplier delayed never costs more than the same delivery on its due date. If
-  the late one has a price, so does the on-time one, unless its total is too large to hold.
+- A delivery that the supplier delayed never costs more than the same delivery on its due date, by
+  the same tables. If the late one has a price, so does the on-time one, unless its total is too
+  large to hold.
 - An invoice names the contract and the delivery that were asked about, `as_delivered` and `as_due`
   are the calculations for its dates, and the billed price is theirs: the lower one, if the supplier
   was late.
 
 **Whether there's a price**
-- If a value that the price needs is missing, even one for a link, there's no price.
+- If a value that the price needs is missing, even one for a link, there's no price. But the tables
+  decide where a series starts and ends, so a missing first or last row may just move a link.
 - If they're all there, a product of the contract gets a price on any date from the base month on,
   unless a figure is too large. None is, while index values are at most a trillion, no index has grown
   more than a thousandfold, and the order is worth at most a trillion euros at its original price.
