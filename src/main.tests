@@ -79,3 +79,90 @@ test "a bad command line exits with 2" with scenarios {
     }
   })
 }
+
+const wage_contract: Str = """
+  \{"name": "Signals", "base_month": "2024-01", "lag_months": 0, "products": [
+    \{"id": "head", "price": 1000.00, "fixed_percent": 0, "shares": [
+      \{"percent": 100, "index": "wages", "base_year": 2020}
+    ]}
+  ]}
+  """
+
+// Prices 24 units that are delivered on time in June 2024.
+fn price_in_june(tables: Str) -> CommandResult {
+  write_file("c.json", wage_contract)
+  write_file("i.csv", tables)
+  price("head 2024-06-10 --quantity 24")
+}
+
+fn stopped_by_extra(column: Str) -> CommandResult {
+  stopped(
+    2,
+    "index tables: extra column {column}: tables separated by commas have only index, base_year, "
+      + "month and value, so remove that column, or use semicolons with decimal commas",
+  )
+}
+
+test "a decimal comma between commas gets no price" with scenarios {
+  with_demo(() => {
+    expect price_in_june("""
+      index,base_year,month,value,note
+      wages,2020,2024-01,100,final
+      wages,2020,2024-06,103,9
+      """)
+      == stopped_by_extra(`"note"`)
+
+    expect price_in_june("""
+      index,base_year,month,note,value
+      wages,2020,2024-01,final,100
+      wages,2020,2024-06,103,9
+      """)
+      == stopped_by_extra(`"note"`)
+
+    expect price_in_june("""
+      index,base_year,month,value,
+      wages,2020,2024-01,100,
+      wages,2020,2024-06,103,9
+      """)
+      == stopped_by_extra("5")
+
+    expect price_in_june("""
+      index,base_year,month,value
+      wages,2020,2024-01,100
+      wages,2020,2024-06,103,9
+      """)
+      == stopped(
+        2,
+        "index tables: a row has a different number of cells than the header, on line 3",
+      )
+  })
+}
+
+test "an extra column between commas is refused though no row is mistyped" with scenarios {
+  with_demo(() => {
+    expect price_in_june("""
+      source,index,base_year,month,value,note
+      office,wages,2020,2024-01,100,final
+      office,wages,2020,2024-06,103.9,final
+      """)
+      == stopped_by_extra(`"source"`)
+  })
+}
+
+test "columns may be in any order, and extra between semicolons" with scenarios {
+  with_demo(() => {
+    reordered = price_in_june("""
+      month,value,base_year,index
+      2024-01,100,2020,wages
+      2024-06,103.9,2020,wages
+      """)
+    expect reordered.stdout.contains("Invoice: 24 × EUR 1039.00 = EUR 24936.00\n")
+
+    expect price_in_june("""
+      index;base_year;month;value;note
+      wages;2020;2024-01;100;final
+      wages;2020;2024-06;103,9;2
+      """)
+      == reordered
+  })
+}
