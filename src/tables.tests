@@ -1,3 +1,5 @@
+import sim
+
 fn tables_of(rows: Str) -> Tables { Tables.from_csv("index,base_year,month,value\n" + rows) }
 
 fn describe(tables: Tables, index: Str, base_year: Year) -> List<Text>? {
@@ -76,4 +78,57 @@ test "a file gives the tables of its rows" (
   }
 
   expect Tables.from_csv(text) == expected
+}
+
+table Separation | separator: Str {
+  commas         | ","
+  semicolons     | ";"
+  tabs           | "\t"
+  bars           | "|"
+}
+
+// A column's heading, and its cell in the file's only row.
+data Column { heading: Text, cell: Text }
+
+// The four columns of a row of wages, in any order.
+fn shuffled_columns(value: Str) -> List<Column> {
+  var columns = List<Column>()
+  insert_anywhere(edit columns, Column { heading: "index", cell: "wages" })
+  insert_anywhere(edit columns, Column { heading: "base_year", cell: "2020" })
+  insert_anywhere(edit columns, Column { heading: "month", cell: "2024-06" })
+  insert_anywhere(edit columns, Column { heading: "value", cell: value })
+  columns
+}
+
+fn insert_anywhere(edit columns: List<Column>, take column: Column) {
+  columns.insert(Sim.below(columns.size + 1), column)
+}
+
+// The tables that those columns are meant to give.
+fn meant(value: IndexValue) -> Tables {
+  Tables.of([
+    Row { index: "wages", base_year: 2020, month: YearMonth { year: 2024, month: 6 }, value },
+  ])
+}
+
+test "a value with a decimal comma is read whole, or refused" (value: IndexValue) {
+  separator = each(Separation.all).separator
+  var columns = shuffled_columns(value.text().replace(".", ","))
+  for number in 0..each(0..=2) {
+    heading = if Sim.below(2) == 0 { "" } else { "note {number}" }
+    insert_anywhere(edit columns, Column { heading, cell: sim.one_of(["", "2", "final"]) })
+  }
+
+  // Whoever has nothing to put in a cell may leave out its separator too.
+  typed = columns.filter(column => column.cell != "" or Sim.below(2) == 0)
+  text = columns.map(column => column.heading).join(separator)
+    + "\n"
+    + typed.map(column => column.cell).join(separator)
+
+  tables = Tables.from_csv(text) catch _ {
+    expect separator != ";" or typed.size < columns.size
+    return
+  }
+
+  expect tables == meant(value)
 }
