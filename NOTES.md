@@ -9,8 +9,6 @@
   is to have the caller pass that day's tables too.
 - **May rounding pass a cap?** It can by half a cent a unit: EUR 10.05 capped at 10% becomes 11.06.
   The alternative is to round toward the original price at a cap.
-- **Should a table's extra columns be refused?** They're ignored, so that it can hold notes. But in a
-  file with commas, a row that has `103,2` and leaves off its last, extra cell is then read as 103.
 - **Does a threshold start again after each adjustment?** Many Austrian clauses do that. It isn't
   offered, because it breaks rule 2: with a 5% threshold, an index that goes from 100 to 105.1 and
   back to 100 has fallen by only 4.85%, so the price would stay up. Every change is measured from
@@ -28,6 +26,8 @@
    its threshold.
 6. No price rests on a guess. If an index value is missing, there's no price.
 7. The city can get the same price, to the cent, from the figures printed in the calculation.
+8. A value typed with a decimal comma is read whole, or the tables are refused. No price ever rests
+   on a piece of it.
 
 ## Other rules that a user would notice
 - Links and means are exact. Each index's factor and the weighted total are rounded to six places
@@ -41,6 +41,7 @@
 - An early delivery is priced on the day that it's delivered.
 - If a delay was only partly the supplier's fault, the caller moves the due date by the rest.
 - A late supplier's delivery has no price until the indexes for both dates are in the tables.
+- Between commas, a misspelled or repeated heading counts as an extra column.
 - A row of the tables may be repeated, but two different values for one month are refused.
 - A series that ends no later than its predecessor is passed over.
 - A series older than the one that the contract names is never used.

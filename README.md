@@ -63,8 +63,18 @@ Each of the limits is optional, and the threshold applies before the caps.
 
 ## The index tables
 
-They're CSV with the columns `index,base_year,month,value`, as in
-[demo/indexes.csv](demo/indexes.csv). Semicolons with decimal commas work too.
+They're CSV with the columns `index`, `base_year`, `month` and `value`, in any order, as in
+[demo/indexes.csv](demo/indexes.csv).
+
+| Separated by | A value is written | Any other column is |
+|-|-|-|
+| commas | `103.9` | refused, even if it's empty or has no heading |
+| semicolons | `103,9` | ignored |
+| tabs or bars | `103.9` | ignored |
+
+Between commas, `103,9` is two cells, and an extra column could hide one of them. So remove that
+column, or use semicolons with decimal commas. `Tables.from_csv` fails with an `ExtraColumn`, which
+names the first one, and the command treats it as a bad file.
 
 A series is used up to its last month in the tables, and then the next base year's takes over. The
 two are linked in that month, so both need a value for it. There's one exception, for an old series

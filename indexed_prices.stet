@@ -49,6 +49,7 @@ pub type Row = tables.Row
 pub type Points = tables.Points
 pub type IndexValue = tables.IndexValue
 pub type Conflict = tables.Conflict
+pub type ExtraColumn = tables.ExtraColumn
 
 // A delivery, and its invoice or refusal.
 pub type Delivery = invoices.Delivery

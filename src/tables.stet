@@ -157,12 +157,44 @@ fn add_to_chain(edit chain: List<Series>, row: Row) {
   }
 }
 
+// A column that a file separated by commas may not have. Its position counts from 1.
+pub data ExtraColumn { position: Int, heading: Text }
+
+ExtraColumn is Shown {
+  fn text(self) -> Text {
+    column = if @heading.is_blank() { "{@position}" } else { "\"{@heading}\"" }
+    "extra column {column}: tables separated by commas have only index, base_year, month and "
+      + "value, so remove that column, or use semicolons with decimal commas"
+  }
+}
+
 // Reads the columns index, base_year, month and value. A file that's separated by semicolons has
-// decimal commas, as an Austrian spreadsheet writes it.
-pub fn Tables.from_csv(text: Str) -> Tables fails Conflict | csv.ParseError | csv.RecordError {
+// decimal commas, as an Austrian spreadsheet writes it. Other columns are refused in a file that's
+// separated by commas, and otherwise ignored.
+pub fn Tables.from_csv(text: Str) -> Tables
+    fails Conflict | ExtraColumn | csv.ParseError | csv.RecordError {
   separator = csv.guess_separator(text)
+  if separator == ',' { refuse_extra_columns(headings_between_commas(text)) }
+
   decimal_mark: csv.DecimalMark = if separator == ';' { :comma } else { :point }
   Tables.of(csv.decode<Row>(text, separator, csv.RecordOptions { trim_cells: true, decimal_mark }))
+}
+
+fn headings_between_commas(text: Str) -> List<Text> {
+  var reader = csv.reader(text, ',')
+  if not reader.next() { return [] }
+  reader.row.map(heading => copy heading.trim())
+}
+
+// Between commas, 103,9 is two cells. An extra column could take one of them, and the other would
+// pass for the value.
+fn refuse_extra_columns(headings: [Text]) {
+  needed = csv.column_names<Row>()
+  for at, heading in headings {
+    if not needed.has(heading) or headings[..at].has(heading) {
+      fail ExtraColumn { position: at + 1, heading }
+    }
+  }
 }
 
 // Returns the index's series with this base year, followed by those with later ones.

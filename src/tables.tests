@@ -33,7 +33,7 @@ test "semicolons go with decimal commas" {
 }
 
 test "a value has to be a positive number, and is never rounded" {
-  value = each("0", "-1", "", "n/a", "100.00001")
+  value = each("0", "-1", "", "n/a", "100.00001", `"103,9"`, `"103,900"`)
   expect tables_of("wages,2016,2024-01,{value}") fails csv.RecordError {
     column: "value",
     line: 2,
@@ -49,6 +49,45 @@ test "a point between semicolons isn't read as a thousands mark" {
   expect Tables.from_csv(
     "index;base_year;month;value\nwages;2016;2024-01;{each("125.3", "1.253")}\n"
   ) fails csv.RecordError { column: "value", .. }
+}
+
+test "the first extra column between commas is refused, whatever its heading" {
+  four = "index,base_year,month,value"
+  expect Tables.from_csv("\u{feff}\r\nsource,{four},note") fails ExtraColumn {
+    position: 1,
+    heading: "source",
+  }
+
+  expect Tables.from_csv("index, ,base_year,month,value,") fails ExtraColumn {
+    position: 2,
+    heading: "",
+  }
+
+  expect Tables.from_csv("{four}, note, note") fails ExtraColumn { position: 5, heading: "note" }
+  expect Tables.from_csv("{four},value") fails ExtraColumn { position: 5, heading: "value" }
+  expect Tables.from_csv(four + `,"a,b"`) fails ExtraColumn { position: 5, heading: "a,b" }
+}
+
+test "spaces, quotes and a byte-order mark don't make a column extra" {
+  header = each(
+    " index, base_year,\tmonth ,value ",
+    `"index","base_year","month","value"`,
+    "\u{feff}\nindex,base_year,month,value",
+  )
+  expect Tables.from_csv("{header}\r\nwages,2020,2024-06,103.9") == meant(103.9)
+}
+
+test "an extra column is ignored between any other separators" {
+  text = "index;base_year;month;value;source (year, month, day);\nwages;2020;2024-06;103.9;a, b;2"
+  expect Tables.from_csv(text.replace(".", ",")) == meant(103.9)
+  expect Tables.from_csv(text.replace(";", each("\t", "|"))) == meant(103.9)
+}
+
+test "a column that's missing is named" {
+  expect Tables.from_csv(each("", "base_year,month,value")) fails csv.RecordError {
+    column: "index",
+    ..,
+  }
 }
 
 type Index = wages | metals
