@@ -173,11 +173,19 @@ ExtraColumn is Shown {
 // separated by commas, and otherwise ignored.
 pub fn Tables.from_csv(text: Str) -> Tables
     fails Conflict | ExtraColumn | csv.ParseError | csv.RecordError {
-  separator = csv.guess_separator(text)
+  separator = separator_of(text)
   if separator == ',' { refuse_extra_columns(headings_between_commas(text)) }
 
   decimal_mark: csv.DecimalMark = if separator == ';' { :comma } else { :point }
   Tables.of(csv.decode<Row>(text, separator, csv.RecordOptions { trim_cells: true, decimal_mark }))
+}
+
+// A header with all four columns between commas settles it, since notes in the rows can mislead the
+// guess. One that can't be split at commas may just have quotes around another separator.
+fn separator_of(text: Str) -> csv.Separator {
+  headings = headings_between_commas(text) catch _ { [] }
+  if csv.column_names<Row>().all(name => headings.has(name)) { return ',' }
+  csv.guess_separator(text)
 }
 
 fn headings_between_commas(text: Str) -> List<Text> {

@@ -68,6 +68,20 @@ test "the first extra column between commas is refused, whatever its heading" {
   expect Tables.from_csv(four + `,"a,b"`) fails ExtraColumn { position: 5, heading: "a,b" }
 }
 
+test "an extra column is named even if its cells hold another separator" {
+  text = """
+    index,base_year,month,value,note
+    wages,2020,2024-01,100,final; checked
+    wages,2020,2024-02,101,5,final; checked
+    wages,2020,2024-03,102,final; checked
+    wages,2020,2024-04,103,9,final; checked
+    """
+  expect Tables.from_csv(text.replace(";", each(";", "\t", "|"))) fails ExtraColumn {
+    position: 5,
+    heading: "note",
+  }
+}
+
 test "spaces, quotes and a byte-order mark don't make a column extra" {
   header = each(
     " index, base_year,\tmonth ,value ",
@@ -81,6 +95,15 @@ test "an extra column is ignored between any other separators" {
   text = "index;base_year;month;value;source (year, month, day);\nwages;2020;2024-06;103.9;a, b;2"
   expect Tables.from_csv(text.replace(".", ",")) == meant(103.9)
   expect Tables.from_csv(text.replace(";", each("\t", "|"))) == meant(103.9)
+}
+
+test "headings may be quoted between semicolons" {
+  header = `"index";"base_year";"month";"value"`
+  expect Tables.from_csv("{header}\nwages;2020;2024-06;103,9") == meant(103.9)
+}
+
+test "a header with a broken quote is refused" {
+  expect Tables.from_csv(`index,base_year,month,value,"note`) fails csv.ParseError { line: 1, .. }
 }
 
 test "a column that's missing is named" {
