@@ -1,36 +1,32 @@
 # Notes
 
 ## Open questions for the owner
-- **May two series be linked with no month in common?** They are, by the new base year's mean, if the
-  old series ends with that year, as is usual. But what they drifted apart within that year then
-  counts in January, against a strict reading of rule 3. The alternative is to refuse such tables.
-- **Which tables price a late delivery's due date?** The ones passed in. If a value was revised or a
-  link has moved since then, that price can be above what was billable on the day. The alternative
-  is to have the caller pass that day's tables too.
-- **May rounding pass a cap?** It can by half a cent a unit: EUR 10.05 capped at 10% becomes 11.06.
-  The alternative is to round toward the original price at a cap.
-- **Does a threshold start again after each adjustment?** Many Austrian clauses do that. It isn't
-  offered, because it breaks rule 2: with a 5% threshold, an index that goes from 100 to 105.1 and
-  back to 100 has fallen by only 4.85%, so the price would stay up. Every change is measured from
-  the contract's base month, and so a cap covers the whole term and not one year.
-- **Must a statistics office's own chaining factor be used?** It's rounded, so it would move a price
-  a little, against rule 3. Links are worked out exactly from the published values. Where the office
-  continues the old series by its factor, put those values in the tables, and they're used as is.
+- **Should a row that lacks one of its four cells be caught in every column order?** Between commas,
+  a decimal comma can make up for an `index` or `base_year` that's left out. Under
+  `index,month,value,base_year`, the row `wages,2024-06,103,9` is well formed, so it's filed under the
+  base year 9, and June is missing from the real series. And 103,2020 with no base year is the very
+  same text as a correct row for 103, so rule 8 can't be enforced there. The order
+  `index,base_year,month,value` refuses all such rows. The alternative is to allow only that order.
 
 ## Rules that must always hold
 1. A product's fixed share and indexed shares total exactly 100%.
 2. If the indexes stand where they stood in the base month, the price is exactly the original price.
-3. Rebasing an index never counts as a price movement.
+3. Rebasing an index never counts as a price movement. But two series with no month in common may
+   be linked by the new base year's mean, if the old one ends with that year. Any drift between them
+   within that year then counts in January.
 4. A delivery that the supplier delayed never earns more than it would have on time.
 5. A price never moves further than its cap allows, to the nearest cent, and doesn't move within
-   its threshold.
+   its threshold. A cap limits the percentage, and the price is then rounded as usual, even if that
+   passes the cap by half a cent: EUR 10.05 capped at 10% becomes 11.06.
 6. No price rests on a guess. If an index value is missing, there's no price.
 7. The city can get the same price, to the cent, from the figures printed in the calculation.
 8. A value typed with a decimal comma is read whole, or the tables are refused. No price ever rests
    on a piece of it.
 
 ## Other rules that a user would notice
-- Links and means are exact. Each index's factor and the weighted total are rounded to six places
+- Thresholds and caps are measured from the contract's base month, and don't start again.
+- Links stay exact, from the published values. No office's chaining factor is used.
+- Means are exact. Each index's factor and the weighted total are rounded to six places
   before their limits apply, so a change of 2.00004% doesn't exceed a threshold of 2%.
 - The unit price is rounded to the cent, with a half going up, and then multiplied by the quantity.
 - Percentages and index values have at most four decimal places, and prices two. More are refused,
@@ -40,6 +36,8 @@
 - A date before the base month can't be priced, and that includes a late supplier's due date.
 - An early delivery is priced on the day that it's delivered.
 - If a delay was only partly the supplier's fault, the caller moves the due date by the rest.
+- Both dates of a late delivery are priced from the tables passed in. A corrected value or link
+  corrects the on-time price too.
 - A late supplier's delivery has no price until the indexes for both dates are in the tables.
 - Between commas, a misspelled or repeated heading counts as an extra column.
 - A row of the tables may be repeated, but two different values for one month are refused.

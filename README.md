@@ -74,12 +74,15 @@ They're CSV with the columns `index`, `base_year`, `month` and `value`, in any o
 
 Between commas, `103,9` is two cells, and an extra column could hide one of them. So remove that
 column, or use semicolons with decimal commas. `Tables.from_csv` fails with an `ExtraColumn`, which
-names the first one, and the command treats it as a bad file.
+names the first one, and the command treats it as a bad file. The order above is the safest:
+in some others, a decimal comma can stand in for an `index` or `base_year` that its row leaves out.
 
 A series is used up to its last month in the tables, and then the next base year's takes over. The
 two are linked in that month, so both need a value for it. There's one exception, for an old series
 that ends with the new base year and a new one that starts after it. The old series' mean over that
-year then stands for 100, so those twelve months have to be in the tables.
+year then stands for 100, so those twelve months have to be in the tables. Any drift between the
+two series within that year then counts in January, as a price movement. A month in common avoids
+this: add the new series' value for that year's December.
 
 ## What's proved, and what's tested
 
@@ -135,7 +138,9 @@ that breaks this is refused, and code that builds such a product panics. The sam
 contract's products having different ids.
 
 **Only tested:** reading the JSON and the CSV, which missing value a refusal names, the printed
-calculation, and the command. Prices are compared with a plain model under random rebasing.
+calculation, and the command. That a value with a decimal comma is read whole or refused is tried
+with random values, column orders and extra columns, for each separator, in rows that have all four
+of their cells. Prices are compared with a plain model under random rebasing.
 test/audit.py checks 500 printed calculations against rounded tables, choosing the links itself, and
 then tries each again with a row missing. test/outside-caller.sh runs the example above in a project
 of its own.

@@ -1,4 +1,6 @@
-import ./samples { contract_for, date, market, month, signal_head, wage_chain, wages }
+import ./contracts { Product, Share }
+import ./limits { Limits }
+import ./samples { contract_for, date, market, month, signal_head, tables_with, wage_chain, wages }
 
 const demo_contract: Str = embed "../demo/contract.json"
 const demo_indexes: Str = embed "../demo/indexes.csv"
@@ -26,9 +28,30 @@ test "an excused delay is priced on the delivery date" {
   expect total(Delivery { ..heads("2024-02-29", "2024-03-01"), is_delay_excused: true }) == 3150
 }
 
+test "a corrected value corrects a late delivery's on-time price" {
+  corrected = market("100 104.4 110", "100 100 100")
+  late = heads("2024-02-29", "2024-03-01")
+  expect invoice(contract_for(signal_head()), corrected, late).unit_price == 1022
+}
+
 test "a late delivery needs a price for both dates" {
   expect total(heads("2024-02-29", "2024-05-01")) fails Refusal.missing_value("wages", 2015, _)
   expect total(heads("2023-12-31", "2024-02-01")) fails Refusal.before_contract(_, _)
+}
+
+test "a capped price is rounded as usual, even past its cap" {
+  product = Product {
+    id: "head",
+    price: 10.05,
+    fixed_percent: 0,
+    shares: [Share { percent: 100, index: "wages", base_year: 2020 }],
+    limits: Limits { max_rise: 10 },
+  }
+
+  tables = tables_with([wages(2020, "2024-01", "100"), wages(2020, "2024-06", "120")])
+  delivery = Delivery { ..heads("2024-06-10", "2024-06-10"), quantity: 24 }
+  bill = invoice(contract_for(product), tables, delivery)
+  expect bill.unit_price == 11.06 and bill.total == 265.44
 }
 
 test "an unknown product and an overflowing total are refused" {

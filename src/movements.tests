@@ -22,6 +22,12 @@ test "a drop from 137.3 to 101.7 by rebasing is no change" {
   expect change(chain, "2024-01", "2024-03") == 0
 }
 
+test "drift within the new base year counts in January, unless there's a month in common" {
+  older = wages(2015, "2025-01", "110 ".repeat(12))
+  expect change(wage_chain([older, wages(2025, "2026-01", "102")]), "2025-12", "2026-01") == 2
+  expect change(wage_chain([older, wages(2025, "2025-12", "102 102")]), "2025-12", "2026-01") == 0
+}
+
 test "an average may span a rebasing" {
   chain = wage_chain([wages(2015, "2024-01", "149 151 150"), wages(2020, "2024-03", "100 110")])
   expect change(chain, "2024-01 2024-02", "2024-03 2024-04") == 5
