@@ -1,12 +1,10 @@
 # Notes
 
 ## Open questions for the owner
-- **Should a row that lacks one of its four cells be caught in every column order?** Between commas,
-  a decimal comma can make up for an `index` or `base_year` that's left out. Under
-  `index,month,value,base_year`, the row `wages,2024-06,103,9` is well formed, so it's filed under the
-  base year 9, and June is missing from the real series. And 103,2020 with no base year is the very
-  same text as a correct row for 103, so rule 8 can't be enforced there. The order
-  `index,base_year,month,value` refuses all such rows. The alternative is to allow only that order.
+- **Should a review's price be final once the city has been told it?** Every review is worked out
+  again from the tables passed in. So if an old index value is corrected, that review's price changes,
+  and under review limits the later ones may too. They can then differ from a price list that was
+  sent. The alternative is to record each agreed price in the contract.
 
 ## Rules that must always hold
 1. A product's fixed share and indexed shares total exactly 100%.
@@ -20,11 +18,16 @@
    passes the cap by half a cent: EUR 10.05 capped at 10% becomes 11.06.
 6. No price rests on a guess. If an index value is missing, there's no price.
 7. The city can get the same price, to the cent, from the figures printed in the calculation.
-8. A value typed with a decimal comma is read whole, or the tables are refused. No price ever rests
-   on a piece of it.
+8. In a row that has all four cells, a value typed with a decimal comma is read whole, or the tables
+   are refused. No price ever rests on a piece of it.
+9. With reviews, a price changes only at a review, only toward that review's formula price, and never
+   past it.
+10. No step breaks a review limit, except to return to the original price.
+11. Rules 1 to 8 hold for prices in force too, taking the indexes as of the latest review.
 
 ## Other rules that a user would notice
-- Thresholds and caps are measured from the contract's base month, and don't start again.
+- The thresholds and caps in `limits` are measured from the contract's base month, and don't start
+  again, even at a review.
 - Links stay exact, from the published values. No office's chaining factor is used.
 - Means are exact. Each index's factor and the weighted total are rounded to six places
   before their limits apply, so a change of 2.00004% doesn't exceed a threshold of 2%.
@@ -38,7 +41,16 @@
 - If a delay was only partly the supplier's fault, the caller moves the due date by the rest.
 - Both dates of a late delivery are priced from the tables passed in. A corrected value or link
   corrects the on-time price too.
-- A late supplier's delivery has no price until the indexes for both dates are in the tables.
+- A late supplier's delivery has no price until the indexes for both dates are in the tables. With
+  reviews, those are the indexes of every review up to the delivery.
+- Each review counts from the price that the one before it left, whether or not anything was delivered.
+- The history and the next review's month go by the delivery date, whatever the due date is.
+- There's no next review if it would fall after the year 9999.
+- `review_limits` without `reviews` is refused even if it's empty. Neither they nor their fields may
+  be `null`.
+- A refused price list names the first product that has no price, and its earliest review that fails.
+- The price list's lines end in LF. Its ids are written unaltered, even one such as `=1+1` that a
+  spreadsheet would take for a formula.
 - Between commas, a misspelled or repeated heading counts as an extra column.
 - A row of the tables may be repeated, but two different values for one month are refused.
 - A series that ends no later than its predecessor is passed over.
