@@ -10,7 +10,9 @@ import ./src/linking
 import ./src/movements
 import ./src/quotes
 import ./src/refusals
+import ./src/schedules
 import ./src/statements
+import ./src/steps
 import ./src/tables
 
 // Works out what a delivery costs, with every figure of the calculation.
@@ -41,6 +43,9 @@ pub type Limits = limits.Limits
 pub type Threshold = limits.Threshold
 pub type Counting = limits.Counting
 pub type Margin = limits.Margin
+pub type Schedule = schedules.Schedule
+pub type Interval = schedules.Interval
+pub type ReviewLimits = steps.ReviewLimits
 
 // The index tables.
 pub type Tables = tables.Tables
@@ -67,3 +72,7 @@ pub type Reading = linking.Reading
 pub type Link = linking.Link
 pub type Overlap = linking.Overlap
 pub type Fraction = fractions.Fraction
+pub type Step = steps.Step
+pub type LimitAmounts = steps.LimitAmounts
+pub type Cents = steps.Cents
+pub type Outcome = steps.Outcome

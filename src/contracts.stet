@@ -3,6 +3,8 @@ import json { Json }
 import time { Year, YearMonth }
 import ./amounts { Portion, Price, hundred_percent }
 import ./limits { Limits }
+import ./schedules { Schedule }
+import ./steps { ReviewLimits }
 
 pub type Name = Text where not it.is_blank(), "can't be blank"
 pub type Lag = Int where it >= 0
@@ -21,7 +23,8 @@ pub data Product {
   price: Price,
   fixed_percent: Portion,
   shares: List<Share>,
-  limits: Limits = Limits {},  // These apply to the change of the whole price.
+  limits: Limits = Limits {},           // These apply to the change of the whole price.
+  review_limits: ReviewLimits? = none,  // These apply to each review's step.
 }
   where totals_hundred(fixed_percent, shares),
     "must have a fixed share and indexed shares that total exactly 100%"
@@ -31,10 +34,16 @@ pub data Contract {
   base_month: YearMonth,           // The original prices belong to this month's index values.
   lag_months: Lag,                 // A delivery uses the indexes of this many months earlier.
   average_months: MonthCount = 1,  // Each index is averaged over this many months.
+  reviews: Schedule? = none,       // With these, a price stands from one review to the next.
   products: List<Product>,
-} where has_distinct_ids(products), "can't have two products with the same id"
+}
+  where has_distinct_ids(products), "can't have two products with the same id",
+    starts_after(reviews, base_month), "must have its first review after its base month",
+    reviews is not none or not has_review_limits(products),
+    "can't have review_limits without reviews"
 
-pub Contract is Json
+pub Product is Json { null_is_none = false }
+pub Contract is Json { null_is_none = false }
 
 fn totals_hundred(fixed_percent: Portion, shares: [Share]) -> Bool {
   fixed_percent + shares.sum(share => share.percent) == hundred_percent
@@ -42,6 +51,15 @@ fn totals_hundred(fixed_percent: Portion, shares: [Share]) -> Bool {
 
 fn has_distinct_ids(products: [Product]) -> Bool {
   Set.of(products.map(product => product.id)).size == products.size
+}
+
+fn starts_after(reviews: Schedule?, base_month: YearMonth) -> Bool {
+  schedule = reviews else return true
+  schedule.first_month > base_month
+}
+
+fn has_review_limits(products: [Product]) -> Bool {
+  products.any(product => product.review_limits is not none)
 }
 
 // An unknown field is refused, since a misspelled term would otherwise be left out of the price.

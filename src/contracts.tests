@@ -57,3 +57,63 @@ test "limits are read, and a misspelled one is refused" {
     == Limits { threshold: limits.Threshold { percent: 2, counts: :excess }, max_rise: 12.5 }
   expect Contract.from_json(text.replace("max_rise", "max_raise")) fails json.Error { .. }
 }
+
+const yearly: Str = `"reviews": {"first_month": "2025-01", "every_months": 12},`
+
+fn reviewed_json(reviews: Str, review_limits: Str) -> Text {
+  contract_json(product_json("20", "50", "30"))
+    .replace(`"products"`, reviews + `"products"`)
+    .replace(`"price"`, `"review_limits": ` + review_limits + `, "price"`)
+}
+
+test "reviews and their limits are read" {
+  terms = `{"threshold_percent": 0, "max_rise": 250.5, "max_fall": 100}`
+  contract = Contract.from_json(reviewed_json(yearly, terms))
+  expect contract.reviews
+    == Schedule { first_month: YearMonth { year: 2025, month: 1 }, every_months: 12 }
+  expect contract.products[0].review_limits
+    == ReviewLimits { threshold_percent: 0, max_rise: 250.5, max_fall: 100 }
+  expect complaint(reviewed_json(yearly.replace("2025-01", "2024-02"), "\{}")) == "accepted"
+}
+
+test "a bad schedule is refused" {
+  expect complaint(reviewed_json(yearly.replace("2025-01", each("2024-01", "2023-12")), "\{}"))
+    == "must have its first review after its base month"
+  expect complaint(reviewed_json(yearly.replace("12", "0"), "\{}"))
+    == `"reviews.every_months": must be at least 1`
+}
+
+test "a schedule needs both of its fields, and has no others" {
+  reviews = each(
+    `{"first_month": "2025-01"}`,
+    `{"every_months": 12}`,
+    `{"first_month": "2025-01", "every_months": 12, "day": 15}`,
+    "null",
+  )
+  text = contract_json("").replace(`"products"`, `"reviews": ` + reviews + `, "products"`)
+  expect complaint(text).starts_with(`"reviews`)
+}
+
+test "bad review limits are refused" {
+  terms = each(
+    `{"max_fall": 101}`,
+    `{"max_fall": -1}`,
+    `{"max_rise": -1}`,
+    `{"threshold_percent": -1}`,
+    `{"threshold": 2}`,
+    `{"max_rise": null}`,
+    "null",
+  )
+  expect complaint(reviewed_json(yearly, terms)).starts_with(`"products[0].review_limits`)
+}
+
+test "review limits need reviews, even if they're empty" {
+  expect complaint(reviewed_json("", each(`{"max_rise": 3}`, "\{}")))
+    == "can't have review_limits without reviews"
+}
+
+test "one of a product's other limits may still be null" {
+  product =
+    product_json("20", "50", "30").replace(`"price"`, `"limits": {"max_rise": null}, "price"`)
+  expect Contract.from_json(contract_json(product)).products[0].limits == Limits {}
+}

@@ -1,8 +1,9 @@
 // When a contract's prices are reviewed. The reviews are numbered from 0.
 import time { Date, YearMonth }
-import ./contracts { MonthCount }
 
-pub data Schedule { first_month: YearMonth, every_months: MonthCount }
+pub type Interval = Int where it >= 1
+
+pub data Schedule { first_month: YearMonth, every_months: Interval }
 
 // How many months lie between the first review and this one.
 pub spec fn Schedule.offset(self, number: Int) -> Int { number * @every_months }

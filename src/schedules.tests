@@ -1,6 +1,6 @@
 import ./samples { date, month }
 
-fn every_months(count: MonthCount) -> Schedule {
+fn every_months(count: Interval) -> Schedule {
   Schedule { first_month: month("2025-01"), every_months: count }
 }
 

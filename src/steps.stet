@@ -1,4 +1,5 @@
 // Decides how far one review moves a price toward its formula price.
+import json { Json }
 import ./amounts { Euros, Portion, Price, hundred_percent }
 import ./fractions { is_rounding }
 import ./limits { Margin }
@@ -9,6 +10,8 @@ pub data ReviewLimits {
   max_rise: Margin? = none,
   max_fall: Portion? = none,
 }
+
+pub ReviewLimits is Json { null_is_none = false }
 
 // A percentage has no upper bound, so its amount may be too large for Euros.
 pub type Cents = i128 where it >= 0
