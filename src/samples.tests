@@ -1,6 +1,8 @@
 // Helpers that several modules' tests share.
 import time { Date, YearMonth }
 import ./contracts { Contract, Product, Share }
+import ./schedules { Schedule }
+import ./steps { ReviewLimits }
 import ./tables { Series, Tables }
 
 pub fn month(text: Str) -> YearMonth { YearMonth.read(text) else panic("a test gave a bad month") }
@@ -51,4 +53,28 @@ pub fn contract_for(product: Product) -> Contract {
 // Tables for that contract, which start in its base month.
 pub fn market(wage_values: Str, metal_values: Str) -> Tables {
   tables_with([wages(2015, "2024-01", wage_values), rows("metals", 2020, "2024-01", metal_values)])
+}
+
+// It costs 1,000.00, of which 20% is fixed and 80% follows wages.
+pub fn reviewed_head(review_limits: ReviewLimits? = none) -> Product {
+  shares: List<Share> = [Share { percent: 80, index: "wages", base_year: 2020 }]
+  Product { id: "head", price: 1000, fixed_percent: 20, shares, review_limits }
+}
+
+// It's reviewed each January from 2025 on, by the indexes of the November before.
+pub fn yearly_contract(products: [Product]) -> Contract {
+  Contract {
+    name: "Signals",
+    base_month: month("2024-01"),
+    lag_months: 2,
+    reviews: Schedule { first_month: month("2025-01"), every_months: 12 },
+    products,
+  }
+}
+
+// The CSV rows of wages for that contract: 100 in its base month, and each November from 2024 on.
+pub fn novembers(values: Str) -> Text {
+  var text = wages(2020, "2024-01", "100")
+  for at, value in values.words().list() { text.add(wages(2020, "{2024 + at}-11", value)) }
+  text
 }

@@ -1,0 +1,62 @@
+import ./limits { Limits }
+import ./refusals { Refusal }
+import ./samples { date, month, novembers, reviewed_head, tables_with, wages, yearly_contract }
+
+fn history(product: Product, rows: Str, on: Str) -> History {
+  history_until(yearly_contract([product]), tables_with([rows]), product, date(on))
+    else panic("the contract has reviews")
+}
+
+fn History.formula_prices(self) -> List<Price> { @reviews.map(review => review.formula.unit_price) }
+fn History.prices(self) -> List<Price> { @reviews.map(review => review.step.after) }
+
+test "what a threshold holds back counts at a later review" {
+  head = reviewed_head(ReviewLimits { threshold_percent: 2 })
+  past = history(head, novembers("102.5 105 107.6 107.7"), "2028-06-10")
+  expect past.formula_prices() == [1020, 1040, 1060.80, 1061.60]
+  expect past.prices() == [1000, 1040, 1040, 1061.60]
+  expect past.reviews[2].step.amounts.threshold == 2080
+  expect past.reviews.map(review => "{review.month}")
+    == ["2025-01", "2026-01", "2027-01", "2028-01"]
+  expect past.next_month == month("2029-01")
+}
+
+test "a capped price catches up, whether or not its index is rebased" {
+  rebased = novembers("110 110") + wages(2025, "2025-11", "101") + wages(2025, "2026-11", "101")
+  head = reviewed_head(ReviewLimits { max_rise: 3 })
+  past = history(head, each(novembers("110 110 110"), rebased), "2027-06-10")
+  expect past.formula_prices() == [1080, 1080, 1080]
+  expect past.prices() == [1030, 1060.90, 1080]
+}
+
+test "a product's own cap is still measured from the base month" {
+  head = Product { ..reviewed_head(ReviewLimits { max_rise: 3 }), limits: Limits { max_rise: 5 } }
+  expect history(head, novembers("110 110 110"), "2027-06-10").prices() == [1030, 1050, 1050]
+}
+
+test "a capped fall returns to the original price when the formula price does" {
+  head = reviewed_head(ReviewLimits { max_fall: 1 })
+  past = history(head, novembers("110 105 95 95"), "2028-06-10")
+  expect past.formula_prices() == [1080, 1040, 960, 960]
+  expect past.prices() == [1080, 1069.20, 1000, 990]
+  expect history(head, novembers("110 105 100"), "2027-06-10").prices() == [1080, 1069.20, 1000]
+}
+
+test "so does a capped rise" {
+  head = reviewed_head(ReviewLimits { max_rise: 1 })
+  expect history(head, novembers("90 105 105"), "2027-06-10").prices() == [920, 1000, 1010]
+}
+
+test "every review needs its values, even one that no limit carries forward" {
+  head = reviewed_head(each(ReviewLimits { max_rise: 3 }, ReviewLimits {}))
+  rows = novembers("110 110 110").replace(wages(2020, "2024-11", "110"), "")
+  expect history(head, rows, "2027-06-10") fails Refusal.missing_value("wages", 2020, YearMonth {
+    year: 2024,
+    month: 11,
+  })
+}
+
+test "before the first review, the history is empty" {
+  past = history(reviewed_head(), "", "2024-12-31")
+  expect past.reviews.is_empty() and past.next_month == month("2025-01")
+}
