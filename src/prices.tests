@@ -1,0 +1,40 @@
+import ./samples { date, month, novembers, reviewed_head, tables_with, yearly_contract }
+
+fn head_on(day: Str, rows: Str) -> PriceInForce {
+  price_in_force(
+    yearly_contract([reviewed_head()]),
+    tables_with([rows]),
+    reviewed_head(),
+    date(day),
+  )
+}
+
+test "until the first review it's the original price, which needs no index values" {
+  price = head_on(each("2024-01-01", "2024-12-31"), each("", novembers("105")))
+  expect price.unit_price == 1000 and price.basis is :original
+}
+
+test "a date before the base month is refused all the same" {
+  expect head_on("2023-12-31", novembers("105")) fails Refusal.before_contract(_, _)
+}
+
+test "a price stands from one review to the next" {
+  price = head_on(each("2025-01-01", "2025-12-31"), novembers("105"))
+  expect price.unit_price == 1040 and price.basis == :review(month("2025-01"))
+}
+
+test "the next review needs its own values" {
+  expect head_on("2026-01-01", novembers("105")) fails Refusal.missing_value(
+    "wages",
+    2020,
+    YearMonth { year: 2025, month: 11 },
+  )
+}
+
+test "without reviews, it's the day's formula price" {
+  contract = Contract { ..yearly_contract([reviewed_head()]), reviews: none }
+  published = tables_with([novembers("105")])
+  price = price_in_force(contract, published, reviewed_head(), date("2025-01-15"))
+  expect price.unit_price == 1040
+  expect price.basis == :formula(quote(contract, published, reviewed_head(), date("2025-01-15")))
+}
