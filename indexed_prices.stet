@@ -4,10 +4,12 @@ pub module
 import ./src/amounts
 import ./src/contracts
 import ./src/fractions
+import ./src/histories
 import ./src/invoices
 import ./src/limits
 import ./src/linking
 import ./src/movements
+import ./src/prices
 import ./src/quotes
 import ./src/refusals
 import ./src/schedules
@@ -63,6 +65,8 @@ pub type Invoice = invoices.Invoice
 pub type Refusal = refusals.Refusal
 
 // The figures in an invoice.
+pub type PriceInForce = prices.PriceInForce
+pub type Basis = prices.Basis
 pub type Quote = quotes.Quote
 pub type Line = quotes.Line
 pub type LimitedChange = limits.LimitedChange
@@ -72,6 +76,8 @@ pub type Reading = linking.Reading
 pub type Link = linking.Link
 pub type Overlap = linking.Overlap
 pub type Fraction = fractions.Fraction
+pub type History = histories.History
+pub type Review = histories.Review
 pub type Step = steps.Step
 pub type LimitAmounts = steps.LimitAmounts
 pub type Cents = steps.Cents

@@ -6,7 +6,24 @@ import ./levels { has_levels, is_unchanged, moves_ordinarily }
 import ./months { base_period, current_period, has_periods }
 import ./tables { Tables }
 
-// Whether the date is under the contract, and every index value that its price rests on is there.
+// The days whose formula prices go into the price that's in force on a date.
+pub spec fn formula_days(contract: Contract, date: Date) -> [Date] {
+  schedule = contract.reviews else return [date]
+  range_list(0, schedule.count_by(date)).map(number => schedule.day(number))
+}
+
+// The day as of which that price takes the indexes. Until the first review, it's in the base month.
+pub spec fn as_of(contract: Contract, date: Date) -> Date {
+  formula_days(contract, date).last() else contract.base_month.first_day()
+}
+
+// Whether the date is under the contract, and the tables have all that the price in force rests on.
+pub spec fn is_covered(contract: Contract, tables: Tables, product: Product, date: Date) -> Bool {
+  contract.base_month <= date.year_month()
+    and every day in formula_days(contract, date) { is_complete(contract, tables, product, day) }
+}
+
+// Whether the date is under the contract, and the tables have all that its formula price rests on.
 pub spec fn is_complete(contract: Contract, tables: Tables, product: Product, date: Date) -> Bool {
   has_periods(contract, date) and every share in product.shares {
     tables.chain(share.index, share.base_year) is some(chain)
@@ -42,4 +59,13 @@ pub spec fn has_ordinary_indexes(
       moves_ordinarily(chain, base_period(contract), current_period(contract, date))
     }
   }
+}
+
+pub spec fn has_ordinary_past(
+  contract: Contract,
+  tables: Tables,
+  product: Product,
+  date: Date,
+) -> Bool {
+  every day in formula_days(contract, date) { has_ordinary_indexes(contract, tables, product, day) }
 }

@@ -4,8 +4,9 @@ part proofs/unchanged
 import time { Date, YearMonth }
 import ./amounts { Euros, Price }
 import ./contracts { Contract, Lag, Name, Product, Share }
-import ./coverage { has_ordinary_indexes, has_unchanged_indexes, is_complete, ordinary_order }
-import ./quotes { Quote, quote }
+import ./coverage { as_of, has_ordinary_past, has_unchanged_indexes, is_covered, ordinary_order }
+import ./histories { History, history_until }
+import ./prices { PriceInForce, price_from, price_in_force }
 import ./refusals { Refusal }
 import ./tables { Points, Row, Series, Tables }
 
@@ -26,8 +27,9 @@ pub type Invoice {
   pub readonly lag_months: Lag,
   pub readonly product: Product,
   pub readonly delivery: Delivery,
-  pub readonly as_delivered: Quote,
-  pub readonly as_due: Quote?,  // This is only worked out if the supplier was late.
+  pub readonly history: History?,  // The reviews up to the delivery, if the contract has any.
+  pub readonly as_delivered: PriceInForce,
+  pub readonly as_due: PriceInForce?,  // This is only worked out if the supplier was late.
   pub readonly unit_price: Price,
   pub readonly total: Price,
 }
@@ -53,14 +55,14 @@ pub fn invoice(contract: Contract, tables: Tables, delivery: Delivery) -> Invoic
   spec dates = delivery.dates_to_price()
 
   claim if succeeds {
-    every date in dates { is_complete(contract, tables, result.product, date) }
+    every date in dates { is_covered(contract, tables, result.product, date) }
   }
 
   claim every ordered in contract.products {
     if ordered.id == delivery.product_id
-        and (every date in dates { is_complete(contract, tables, ordered, date) }) {
+        and (every date in dates { is_covered(contract, tables, ordered, date) }) {
       is_ordinary = ordered.price.units * delivery.quantity <= ordinary_order.units
-        and every date in dates { has_ordinary_indexes(contract, tables, ordered, date) }
+        and every date in dates { has_ordinary_past(contract, tables, ordered, date) }
       succeeds or (fails :too_large and not is_ordinary)
     }
   }
@@ -68,17 +70,17 @@ pub fn invoice(contract: Contract, tables: Tables, delivery: Delivery) -> Invoic
   // Unchanged indexes return exactly the original price.
   claim if succeeds
       and (every date in dates {
-        has_unchanged_indexes(contract, tables, result.product, date)
+        has_unchanged_indexes(contract, tables, result.product, as_of(contract, date))
       }) {
     result.unit_price == result.product.price
   }
 
   // A late supplier gets the lower of the two dates' prices. Otherwise the delivery date decides.
   claim if succeeds {
-    actual = quote(contract, tables, result.product, delivery.delivered).unit_price
+    actual = price_in_force(contract, tables, result.product, delivery.delivered).unit_price
     result.unit_price
       == if delivery.delivered > delivery.due and not delivery.is_delay_excused {
-        min(actual, quote(contract, tables, result.product, delivery.due).unit_price)
+        min(actual, price_in_force(contract, tables, result.product, delivery.due).unit_price)
       } else {
         actual
       }
@@ -93,13 +95,15 @@ pub fn invoice(contract: Contract, tables: Tables, delivery: Delivery) -> Invoic
 
   claim if succeeds {
     result.delivery == delivery
-      and result.as_delivered == quote(contract, tables, result.product, delivery.delivered)
+      and result.history == history_until(contract, tables, result.product, delivery.delivered)
+      and result.as_delivered
+        == price_in_force(contract, tables, result.product, delivery.delivered)
   }
 
   claim if succeeds {
     if delivery.delivered > delivery.due and not delivery.is_delay_excused {
       result.as_due is some(as_due)
-        and as_due == quote(contract, tables, result.product, delivery.due)
+        and as_due == price_in_force(contract, tables, result.product, delivery.due)
         and result.unit_price == min(result.as_delivered.unit_price, as_due.unit_price)
     } else {
       result.as_due is none and result.unit_price == result.as_delivered.unit_price
@@ -112,9 +116,10 @@ pub fn invoice(contract: Contract, tables: Tables, delivery: Delivery) -> Invoic
   // No other product has this id.
   proof contracts.an_id_names_one_product(contract, product)
 
-  as_delivered = quote(contract, tables, product, delivery.delivered)
-  as_due: Quote? = if delivery.is_late() and not delivery.is_delay_excused {
-    quote(contract, tables, product, delivery.due)
+  history = history_until(contract, tables, product, delivery.delivered)
+  as_delivered = price_from(history, contract, tables, product, delivery.delivered)
+  as_due: PriceInForce? = if delivery.is_late() and not delivery.is_delay_excused {
+    price_from(history, contract, tables, product, delivery.due)
   } else {
     none
   }
@@ -135,6 +140,7 @@ pub fn invoice(contract: Contract, tables: Tables, delivery: Delivery) -> Invoic
     lag_months: contract.lag_months,
     product,
     delivery,
+    history,
     as_delivered,
     as_due,
     unit_price,

@@ -1,6 +1,11 @@
 import ./contracts { Product, Share }
+import ./coverage { has_ordinary_indexes, is_complete }
 import ./limits { Limits }
-import ./samples { contract_for, date, market, month, signal_head, tables_with, wage_chain, wages }
+import ./samples {
+  contract_for, date, market, month, novembers, reviewed_head, signal_head, tables_with, wage_chain,
+  wages, yearly_contract,
+}
+import ./steps { ReviewLimits }
 
 const demo_contract: Str = embed "../demo/contract.json"
 const demo_indexes: Str = embed "../demo/indexes.csv"
@@ -64,6 +69,40 @@ test "a late order may have a total where the dearer on-time one would overflow"
   late = Delivery { ..heads("2024-03-01", "2024-04-01"), quantity: Int.max_value() / 101_000 }
   expect total(late).units == 101_000 * late.quantity
   expect total(Delivery { ..late, delivered: late.due }) fails Refusal.too_large
+}
+
+fn reviewed(limits: ReviewLimits, values: Str, delivery: Delivery) -> Invoice {
+  invoice(yearly_contract([reviewed_head(limits)]), tables_with([novembers(values)]), delivery)
+}
+
+test "a late supplier gets the lower of the two prices in force" {
+  late = Delivery { ..heads("2025-12-20", "2026-01-08"), quantity: 24 }
+  excused = Delivery { ..late, is_delay_excused: true }
+  expect reviewed(ReviewLimits { max_rise: 3 }, "110 110", late).total == 24_720
+  expect reviewed(ReviewLimits { max_rise: 3 }, "110 110", excused).total == 25_461.60
+  expect reviewed(ReviewLimits { max_fall: 1 }, "110 105", late).total == 25_660.80
+}
+
+test "an invoice has one history, and the review that each date falls under" {
+  bill = reviewed(ReviewLimits {}, "110 105 120", heads("2025-12-20", "2026-01-08"))
+  history = bill.history else panic("the contract has reviews")
+  expect history.reviews.map(review => review.step.after) == [1080, 1040]
+  expect history.next_month == month("2027-01")
+  expect bill.as_delivered.basis == :review(month("2026-01"))
+  expect bill.as_due?.basis == :review(month("2025-01"))
+}
+
+test "a supplier who is late for the first review gets no rise from it" {
+  expect reviewed(ReviewLimits {}, "110", heads("2024-12-31", "2025-01-01")).unit_price == 1000
+  expect reviewed(
+    ReviewLimits {},
+    "110",
+    heads("2023-12-31", "2025-01-01"),
+  ) fails Refusal.before_contract(_, _)
+}
+
+test "an early delivery needs no review that comes after it" {
+  expect reviewed(ReviewLimits {}, "110", heads("2026-01-08", "2025-12-20")).unit_price == 1080
 }
 
 // A claim says nothing of tables that don't meet its condition. These tests show that real ones do.

@@ -19,6 +19,11 @@ pub fn Schedule.count_by(self, date: Date) -> Int {
   if since_first < 0 { 0 } else { since_first / @every_months + 1 }
 }
 
+// The day on which a review takes effect, if the calendar reaches it.
+pub spec fn Schedule.day(self, number: Int) -> Date {
+  (@month(max(number, 0)) else @first_month).first_day()
+}
+
 // Returns none for a review that's beyond the end of the calendar.
 pub fn Schedule.month(self, number: Int) -> YearMonth? {
   require number >= 0

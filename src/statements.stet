@@ -5,10 +5,12 @@ import unicode { Align, format_table }
 import ./amounts { Change, Percent }
 import ./contracts { Product }
 import ./fractions { Fraction }
+import ./histories { History }
 import ./invoices { Invoice }
 import ./limits { LimitedChange, Limits }
 import ./linking { Link, Reading }
 import ./movements { Average }
+import ./prices { PriceInForce }
 import ./quotes { Line, Quote, factor }
 import ./tables { Points }
 
@@ -19,9 +21,10 @@ const rounding_note = """
 
 pub fn statement(invoice: Invoice) -> Text {
   var sections: List<Text> = [heading(invoice)]
-  sections += quote_sections("delivery date", invoice.product, invoice.as_delivered)
+  if invoice.history is some(history) { sections += review_sections(invoice.product, history) }
+  sections += date_sections("delivery date", invoice.product, invoice.as_delivered)
   if invoice.as_due is some(as_due) {
-    sections += quote_sections("due date", invoice.product, as_due)
+    sections += date_sections("due date", invoice.product, as_due)
     sections.push("The supplier was late, so the lower of the two prices applies.\n")
   }
 
@@ -55,11 +58,31 @@ fn heading(invoice: Invoice) -> Text {
   )
 }
 
-fn quote_sections(occasion: Str, product: Product, quote: Quote) -> List<Text> {
-  var sections: List<Text> = ["Price on the {occasion}, {quote.date}\n"]
-  sections += quote.lines.map(index_section)
+fn review_sections(product: Product, history: History) -> List<Text> {
+  var sections = List<Text>()
+  for review in history.reviews {
+    sections.push("Formula price at the review of {review.month}\n")
+    sections += quote_sections("Formula price", product, review.formula)
+  }
+
+  sections
+}
+
+fn date_sections(occasion: Str, product: Product, price: PriceInForce) -> List<Text> {
+  title: List<Text> = ["Price on the {occasion}, {price.date}\n"]
+  title + match price.basis {
+    :formula(quote) => quote_sections("Unit price", product, quote)
+    :original => [
+      "  Unit price  EUR {price.unit_price}, the original price until the first review\n",
+    ]
+    :review(month) => ["  Unit price  EUR {price.unit_price}, after the review of {month}\n"]
+  }
+}
+
+fn quote_sections(label: Str, product: Product, quote: Quote) -> List<Text> {
+  var sections = quote.lines.map(index_section)
   sections.push(shares_section(product, quote.lines))
-  sections.push(price_section(product, quote))
+  sections.push(price_section(label, product, quote))
   sections
 }
 
@@ -148,10 +171,10 @@ fn shares_section(product: Product, lines: [Line]) -> Text {
   indented(2, rows, [:left, :right])
 }
 
-fn price_section(product: Product, quote: Quote) -> Text {
+fn price_section(label: Str, product: Product, quote: Quote) -> Text {
   var rows = change_rows("weighted total", product.limits, quote.change)
   rows.push([
-    "Unit price",
+    label,
     "EUR {product.price} × {factor_text(quote.change.counted)} = EUR {quote.unit_price}",
   ])
   indented(2, rows)

@@ -20,7 +20,12 @@ pub proof fn repeated_rows_return_the_original_price(
   require contract.products.has(product), product.id == delivery.product_id
   require every date in delivery.dates_to_price() {
     every share in product.shares {
-      are_repeated(rows, share, base_period(contract), current_period(contract, date))
+      are_repeated(
+        rows,
+        share,
+        base_period(contract),
+        current_period(contract, as_of(contract, date)),
+      )
     }
   }
 
@@ -30,11 +35,15 @@ pub proof fn repeated_rows_return_the_original_price(
 
   if Tables.of(rows) returns tables {
     prove every date in delivery.dates_to_price() {
-      has_unchanged_indexes(contract, tables, product, date)
+      has_unchanged_indexes(contract, tables, product, as_of(contract, date))
     } by {
       prove every share in product.shares {
         if tables.chain(share.index, share.base_year) is some(chain) {
-          is_unchanged(chain, base_period(contract), current_period(contract, date))
+          is_unchanged(
+            chain,
+            base_period(contract),
+            current_period(contract, as_of(contract, date)),
+          )
         }
       } by {
         repeated_rows_are_unchanged(
@@ -42,7 +51,7 @@ pub proof fn repeated_rows_return_the_original_price(
           tables,
           share,
           base_period(contract),
-          current_period(contract, date),
+          current_period(contract, as_of(contract, date)),
         )
       }
     }
@@ -62,7 +71,7 @@ pub proof fn rebasing_alone_returns_the_original_price(
   require contract.products.has(product), product.id == delivery.product_id
   require are_between(base_period(contract), first, last)
   require every date in delivery.dates_to_price() {
-    are_between(current_period(contract, date), first, last)
+    are_between(current_period(contract, as_of(contract, date)), first, last)
   }
 
   require every share in product.shares {
@@ -72,13 +81,13 @@ pub proof fn rebasing_alone_returns_the_original_price(
   claim if invoice(contract, tables, delivery) returns bill { bill.unit_price == product.price }
 
   prove every date in delivery.dates_to_price() {
-    if is_complete(contract, tables, product, date) {
-      has_unchanged_indexes(contract, tables, product, date)
+    if is_covered(contract, tables, product, date) {
+      has_unchanged_indexes(contract, tables, product, as_of(contract, date))
     }
   } by {
     prove every share in product.shares {
       if tables.chain(share.index, share.base_year) is some(chain) {
-        is_unchanged(chain, base_period(contract), current_period(contract, date))
+        is_unchanged(chain, base_period(contract), current_period(contract, as_of(contract, date)))
       }
     } by {
       still_series_are_unchanged(
@@ -86,7 +95,7 @@ pub proof fn rebasing_alone_returns_the_original_price(
         first,
         last,
         base_period(contract),
-        current_period(contract, date),
+        current_period(contract, as_of(contract, date)),
       )
     }
   }
