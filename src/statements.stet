@@ -5,18 +5,26 @@ import unicode { Align, format_table }
 import ./amounts { Change, Percent }
 import ./contracts { Product }
 import ./fractions { Fraction }
-import ./histories { History }
+import ./histories { History, Review }
 import ./invoices { Invoice }
 import ./limits { LimitedChange, Limits }
 import ./linking { Link, Reading }
 import ./movements { Average }
 import ./prices { PriceInForce }
 import ./quotes { Line, Quote, factor }
+import ./steps { Outcome, ReviewLimits }
 import ./tables { Points }
 
 const rounding_note = """
   Levels after ≈ are shown to 4 places, but are used unrounded. Factors are rounded
   to 6 places and prices to the cent, with a half going up. Prices are before VAT.
+  """
+
+const review_note = """
+  A limit's amount is its percentage of the price before, rounded like a price. The price
+  stands if the formula price differs by no more than the threshold, and otherwise moves
+  to it, but by at most the cap. It returns to the original price if that would leave it
+  above the original while the formula price isn't, or below while the formula price isn't.
   """
 
 pub fn statement(invoice: Invoice) -> Text {
@@ -45,27 +53,73 @@ fn heading(invoice: Invoice) -> Text {
     ", delayed by the supplier"
   }
 
-  format_table(
-    [
-      ["Contract", invoice.contract_name],
-      ["Base month", "{invoice.base_month}"],
-      ["Index lag", invoice.lag_months.with_noun("month", "months")],
-      ["Product", delivery.product_id],
-      ["Due", "{delivery.due}"],
-      ["Delivered", "{delivery.delivered}{delay}"],
-    ],
-    [],
-  )
+  var rows: List<List<Text>> = [
+    ["Contract", invoice.contract_name],
+    ["Base month", "{invoice.base_month}"],
+    ["Index lag", invoice.lag_months.with_noun("month", "months")],
+    ["Product", delivery.product_id],
+    ["Due", "{delivery.due}"],
+    ["Delivered", "{delivery.delivered}{delay}"],
+  ]
+  if invoice.history is some(history) {
+    interval = history.schedule.every_months.with_noun("month", "months")
+    rows.push(["Reviews", "every {interval} from {history.schedule.first_month}"])
+    rows.push([
+      "Next review",
+      history.next_month.map(month => "{month}") else "after the year 9999",
+    ])
+  }
+
+  format_table(rows, [])
 }
 
 fn review_sections(product: Product, history: History) -> List<Text> {
+  if history.reviews.is_empty() { return [] }
+
   var sections = List<Text>()
   for review in history.reviews {
     sections.push("Formula price at the review of {review.month}\n")
     sections += quote_sections("Formula price", product, review.formula)
   }
 
+  sections.push(history_section(product, history))
+  if product.review_limits is not none { sections.push("{review_note}\n") }
   sections
+}
+
+fn history_section(product: Product, history: History) -> Text {
+  limits = product.review_limits else ReviewLimits {}
+  var headings: List<Text> = ["Review", "Before", "Formula", "After", "Step"]
+  if limits.threshold_percent is some(limit) { headings.push("Threshold {percent(limit)}") }
+  if limits.max_rise is some(limit) { headings.push("Cap {percent(limit)} up") }
+  if limits.max_fall is some(limit) { headings.push("Cap {percent(limit)} down") }
+
+  rows = [headings] + history.reviews.map(history_row)
+  "History of the price, in EUR\n\n"
+    + indented(2, rows, [:left, :right, :right, :right, :left, :right, :right, :right])
+}
+
+fn history_row(review: Review) -> List<Text> {
+  step = review.step
+  var row: List<Text> = [
+    "{review.month}",
+    "{step.before}",
+    "{step.formula}",
+    "{step.after}",
+    outcome_text(step.outcome),
+  ]
+  for amount in [step.amounts.threshold, step.amounts.max_rise, step.amounts.max_fall] {
+    if amount is some(cents) { row.push(with_places("{cents}", 2)) }
+  }
+
+  row
+}
+
+table outcome_text(outcome: Outcome) -> Str {
+  :in_full          => "to the formula price"
+  :within_threshold => "held by the threshold"
+  :capped           => "held by the cap"
+  :back_to_original => "back to the original"
 }
 
 fn date_sections(occasion: Str, product: Product, price: PriceInForce) -> List<Text> {

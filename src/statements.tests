@@ -1,11 +1,18 @@
 import ./contracts { Contract, Share }
 import ./invoices { Delivery }
-import ./samples { contract_for, date, market, month, rows, signal_head, tables_with, wages }
+import ./samples {
+  contract_for, date, market, month, novembers, reviewed_head, rows, signal_head, tables_with,
+  wages, yearly_contract,
+}
+import ./schedules { Schedule }
 import ./tables { Row, Tables }
 
 const demo_contract: Str = embed "../demo/contract.json"
 const demo_indexes: Str = embed "../demo/indexes.csv"
 const demo_statement: Str = embed "../demo/late-delivery.txt"
+const reviewed_contract: Str = embed "../demo/reviews/contract.json"
+const reviewed_indexes: Str = embed "../demo/reviews/indexes.csv"
+const reviewed_statement: Str = embed "../demo/reviews/late-delivery.txt"
 
 fn written(contract: Contract, tables: Tables, delivery: Delivery) -> Text {
   statement(invoices.invoice(contract, tables, delivery))
@@ -25,6 +32,53 @@ test "a late delivery shows both prices, both kinds of link, and the limits" {
 
   expect written(Contract.from_json(demo_contract), Tables.from_csv(demo_indexes), delivery)
     == demo_statement
+}
+
+test "a late delivery under reviews works out each review once" {
+  delivery = Delivery {
+    product_id: "signal-head",
+    quantity: 24,
+    due: date("2026-12-18"),
+    delivered: date("2027-01-08"),
+  }
+
+  expect written(Contract.from_json(reviewed_contract), Tables.from_csv(reviewed_indexes), delivery)
+    == reviewed_statement
+}
+
+fn reviewed_on(day: Str, limits: ReviewLimits, values: Str) -> Text {
+  written(yearly_contract([reviewed_head(limits)]), tables_with([novembers(values)]), one_head(day))
+}
+
+test "the history has a line for each review so far, with its limit's amount" {
+  text = reviewed_on("2027-06-10", ReviewLimits { threshold_percent: 2 }, "102.5 105 107.6 107.7")
+  expect text.contains("Reviews      every 12 months from 2025-01\nNext review  2028-01\n")
+  expect text.count("Formula price at the review of") == 3
+  expect text.replace("\n  ", "\n").contains("""
+    Review    Before  Formula    After  Step                   Threshold 2%
+    2025-01  1000.00  1020.00  1000.00  held by the threshold         20.00
+    2026-01  1000.00  1040.00  1040.00  to the formula price          20.00
+    2027-01  1040.00  1060.80  1040.00  held by the threshold         20.80\n\n
+    """)
+}
+
+test "the history says when a price returned to the original" {
+  expect reviewed_on("2027-06-10", ReviewLimits { max_fall: 1 }, "110 105 95")
+    .contains("2027-01  1069.20   960.00  1000.00  back to the original        10.69\n")
+}
+
+test "before the first review, the calculation gives the original price and what's next" {
+  text = reviewed_on("2024-12-31", ReviewLimits { max_rise: 3 }, "")
+  expect text.contains("Next review  2025-01\n") and not text.contains("History")
+  expect text.contains("Unit price  EUR 1000.00, the original price until the first review\n")
+}
+
+test "a schedule whose next review never comes still gives a price" {
+  reviews = Schedule { first_month: month("2025-01"), every_months: Int.max_value() }
+  contract = Contract { ..yearly_contract([reviewed_head()]), reviews }
+  text = written(contract, tables_with([novembers("105")]), one_head("9999-12-31"))
+  expect text.contains("Next review  after the year 9999\n")
+  expect text.contains("Invoice: 1 × EUR 1040.00")
 }
 
 test "an average shows each month with its own links" {
@@ -83,5 +137,16 @@ test "any figures give a statement or a refusal, and never a panic" (
     rows("metals", 2020, "2024-01", "{values[1]} {values[2]} {values[3]}"),
   ])
   text = written(contract, published, one_head("2024-03-01")) catch :too_large { return }
+  expect text.contains("Invoice: 1 × EUR ")
+}
+
+test "so do any figures under reviews" (
+  values: [tables.IndexValue; 3],
+  price: amounts.Price,
+  review_limits: ReviewLimits,
+) {
+  contract = yearly_contract([Product { ..reviewed_head(review_limits), price }])
+  published = tables_with([novembers("{values[0]} {values[1]} {values[2]}")])
+  text = written(contract, published, one_head("2027-01-01")) catch :too_large { return }
   expect text.contains("Invoice: 1 × EUR ")
 }
