@@ -1,6 +1,7 @@
 // Prices deliveries under indexed supply contracts. This is all that other projects can use.
 pub module
 
+import time { Date }
 import ./src/amounts
 import ./src/contracts
 import ./src/fractions
@@ -9,6 +10,7 @@ import ./src/invoices
 import ./src/limits
 import ./src/linking
 import ./src/movements
+import ./src/price_lists
 import ./src/prices
 import ./src/quotes
 import ./src/refusals
@@ -26,6 +28,17 @@ pub fn invoice(contract: Contract, tables: Tables, delivery: Delivery) -> Invoic
 
 // Writes out that calculation, so that the city can repeat it from the published indexes.
 pub fn statement(bill: Invoice) -> Text { statements.statement(bill) }
+
+// Lists what an on-time delivery of each product costs on this date, in the contract's order.
+pub fn price_list(contract: Contract, tables: Tables, date: Date) -> List<ListedPrice>
+    fails UnpricedProduct {
+  claim same as price_lists.price_list
+
+  price_lists.price_list(contract, tables, date)
+}
+
+// Writes out that list as CSV, with semicolons and decimal commas.
+pub fn price_list_csv(list: [ListedPrice]) -> Text { price_lists.price_list_csv(list) }
 
 // Amounts.
 pub type Euros = amounts.Euros
@@ -63,6 +76,10 @@ pub type Delivery = invoices.Delivery
 pub type Quantity = invoices.Quantity
 pub type Invoice = invoices.Invoice
 pub type Refusal = refusals.Refusal
+
+// A line of a price list, and why there may be no list.
+pub type ListedPrice = price_lists.ListedPrice
+pub type UnpricedProduct = price_lists.UnpricedProduct
 
 // The figures in an invoice.
 pub type PriceInForce = prices.PriceInForce
