@@ -4,6 +4,9 @@ import server/scenarios { CommandResult, run_command, write_file }
 const demo_contract: Str = embed "../demo/contract.json"
 const demo_indexes: Str = embed "../demo/indexes.csv"
 const demo_statement: Str = embed "../demo/late-delivery.txt"
+const reviewed_contract: Str = embed "../demo/reviews/contract.json"
+const reviewed_indexes: Str = embed "../demo/reviews/indexes.csv"
+const reviewed_prices: Str = embed "../demo/reviews/price-list.csv"
 
 fn with_demo(scene: fn()) {
   scenarios.run(
@@ -164,5 +167,81 @@ test "columns may be in any order, and extra between semicolons" with scenarios 
       wages;2020;2024-06;103,9;2
       """)
       == reordered
+  })
+}
+
+test "the demos' price lists, with and without reviews" with scenarios {
+  with_demo(() => {
+    expect price("--price-list 2026-04-14") == CommandResult {
+      stdout: "product;original_price;price\nsignal-head;1250,00;1342,10\ncontroller;8400,00;8487,85\n",
+    }
+
+    write_file("c.json", reviewed_contract)
+    write_file("i.csv", reviewed_indexes)
+    expect price("--price-list 2027-01-08") == CommandResult { stdout: reviewed_prices }
+  })
+}
+
+const head_and_pole: Str = """
+  \{"name": "Signals", "base_month": "2024-01", "lag_months": 2,
+   "reviews": \{"first_month": "2025-01", "every_months": 12}, "products": [
+    \{"id": "head", "price": 1000.00, "fixed_percent": 20, "review_limits": \{"max_rise": 3},
+     "shares": [\{"percent": 80, "index": "wages", "base_year": 2020}]},
+    \{"id": "pole", "price": 1234.50, "fixed_percent": 0, "review_limits": \{"max_rise": 3},
+     "shares": [\{"percent": 100, "index": "wages", "base_year": 2020}]}
+  ]}
+  """
+
+fn list_in_march(contract: Str, more_arguments: Str = "") -> CommandResult {
+  write_file("c.json", contract)
+  write_file("i.csv", "index,base_year,month,value\nwages,2020,2024-01,100\nwages,2020,2024-11,110")
+  price("--price-list 2025-03-01 {more_arguments}".trim())
+}
+
+test "a price list is printed whole, or not at all" with scenarios {
+  with_demo(() => {
+    expect list_in_march(head_and_pole) == CommandResult {
+      stdout: "product;original_price;price\nhead;1000,00;1030,00\npole;1234,50;1271,54\n",
+    }
+
+    expect list_in_march(head_and_pole.replace(`100, "index": "wages"`, `100, "index": "metals"`))
+      == stopped(1, "no price for pole: the tables have no series metals (2020=100)")
+  })
+}
+
+test "a price list takes nothing that describes a delivery" with scenarios {
+  with_demo(() => {
+    for extra in [
+      "head",
+      "head 2025-03-01",
+      "--due 2025-03-01",
+      "--excused",
+      "--quantity 1",
+      "--quantity 2",
+    ] {
+      expect list_in_march(head_and_pole, extra)
+        == stopped(2, "--price-list takes no PRODUCT, --due, --excused or --quantity (see --help)")
+    }
+  })
+}
+
+test "bad terms for reviews exit with 2" with scenarios {
+  with_demo(() => {
+    for (good, bad, message) in [
+      ("2025-01", "2024-01", "must have its first review after its base month"),
+      (`"every_months": 12`, `"every_months": 0`, `"reviews.every_months": must be at least 1`),
+      (
+        `"max_rise": 3`,
+        `"max_fall": 101`,
+        `"products[0].review_limits.max_fall": must be 0 to 100`,
+      ),
+      (
+        `"reviews": {"first_month": "2025-01", "every_months": 12},`,
+        "",
+        "can't have review_limits without reviews",
+      ),
+    ] {
+      expect list_in_march(head_and_pole.replace(good, bad)) == stopped(2, "contract: {message}")
+    }
   })
 }
