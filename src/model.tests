@@ -5,6 +5,9 @@ import ./amounts { Euros, Percent }
 import ./contracts { Contract, Product, Share }
 import ./invoices { Delivery, invoice }
 import ./limits { Counting, Limits, Threshold }
+import ./price_lists { price_list }
+import ./schedules { Schedule }
+import ./steps { ReviewLimits }
 import ./tables { Points, Row, Tables }
 
 // Months are numbered from September 2023, so that a case crosses a new year.
@@ -12,6 +15,7 @@ const month_count = 10
 const base_month = 2
 
 type DeliveryMonth = Int where base_month <= it < month_count
+type ReviewMonth = Int where base_month < it < month_count
 type Few = Int where 1 <= it <= 3
 type WholePercent = Int where 0 <= it <= 12
 type Level = Int where 900 <= it <= 1200
@@ -42,8 +46,25 @@ data Case {
   is_excused: Bool,
 }
 
+data Reviews {
+  first: ReviewMonth,
+  interval: Few,
+  threshold: WholePercent?,
+  max_rise: WholePercent?,
+  max_fall: WholePercent?,
+}
+
 test "the invoice is the model's, however the indexes are rebased" (case: Case) {
-  expect library_total(case) == model_total(case)
+  expect library_total(case, none) == model_total(case, none)
+}
+
+test "so is an invoice under reviews" (case: Case, reviews: Reviews) {
+  expect library_total(case, reviews) == model_total(case, reviews)
+}
+
+test "so is the price list" (case: Case, reviews: Reviews?) {
+  list = price_list(contract_of(case, reviews), tables_of(case), calendar_date(case.delivered))
+  expect list.map(entry => entry.price.units) == [model_in_force(case, reviews, case.delivered.0)]
 }
 
 // The model counts changes in millionths.
@@ -76,45 +97,38 @@ fn model_price(case: Case, month: Int) -> Int {
   case.cents + nearest(change * case.cents, million)
 }
 
-fn model_total(case: Case) -> Int {
-  var price = model_price(case, case.delivered.0)
+fn model_review(reviews: Reviews, original: Int, price: Int, formula: Int) -> Int {
+  var size = (formula - price).abs()
+  if reviews.threshold is some(percent) and size <= nearest(percent * price, 100) { size = 0 }
+  cap = if formula > price { reviews.max_rise } else { reviews.max_fall }
+  if cap is some(percent) { size = min(size, nearest(percent * price, 100)) }
+
+  moved = price + size * (formula - price).sign()
+  if (moved - original).sign() == (formula - original).sign() { moved } else { original }
+}
+
+fn model_in_force(case: Case, terms: Reviews?, month: Int) -> Int {
+  reviews = terms else return model_price(case, month)
+  var price = Int(case.cents)
+  for passed in reviews.first..=month {
+    if (passed - reviews.first) % reviews.interval == 0 {
+      price = model_review(reviews, case.cents, price, model_price(case, passed))
+    }
+  }
+
+  price
+}
+
+fn model_total(case: Case, reviews: Reviews?) -> Int {
+  var price = model_in_force(case, reviews, case.delivered.0)
   if case.delivered > case.due and not case.is_excused {
-    price = min(price, model_price(case, case.due.0))
+    price = min(price, model_in_force(case, reviews, case.due.0))
   }
 
   price * case.quantity
 }
 
-fn library_total(case: Case) -> Int {
-  var shares = List<Share>(), rows = List<Row>()
-  for at, tie in case.ties {
-    index = "index {at}"
-    shares.push(Share {
-      percent: Percent.units(tie.share),
-      index,
-      base_year: 2000,
-      limits: limits_of(tie.terms),
-    })
-
-    rows += published_rows(index, tie.months)
-  }
-
-  product = Product {
-    id: "head",
-    price: Euros.units(case.cents),
-    fixed_percent: Percent.units(million - case.ties.sum(tie => tie.share)),
-    shares,
-    limits: limits_of(case.terms),
-  }
-
-  contract = Contract {
-    name: "Signals",
-    base_month: calendar_month(base_month),
-    lag_months: case.lag else 0,
-    average_months: case.average,
-    products: [product],
-  }
-
+fn library_total(case: Case, reviews: Reviews?) -> Int {
   delivery = Delivery {
     product_id: "head",
     quantity: case.quantity,
@@ -123,7 +137,43 @@ fn library_total(case: Case) -> Int {
     is_delay_excused: case.is_excused,
   }
 
-  invoice(contract, Tables.of(rows.reversed()), delivery).total.units
+  invoice(contract_of(case, reviews), tables_of(case), delivery).total.units
+}
+
+fn contract_of(case: Case, reviews: Reviews?) -> Contract {
+  var shares = List<Share>()
+  for at, tie in case.ties {
+    shares.push(Share {
+      percent: Percent.units(tie.share),
+      index: "index {at}",
+      base_year: 2000,
+      limits: limits_of(tie.terms),
+    })
+  }
+
+  product = Product {
+    id: "head",
+    price: Euros.units(case.cents),
+    fixed_percent: Percent.units(million - case.ties.sum(tie => tie.share)),
+    shares,
+    limits: limits_of(case.terms),
+    review_limits: reviews.map(review_limits_of),
+  }
+
+  Contract {
+    name: "Signals",
+    base_month: calendar_month(base_month),
+    lag_months: case.lag else 0,
+    average_months: case.average,
+    reviews: reviews.map(schedule_of),
+    products: [product],
+  }
+}
+
+fn tables_of(case: Case) -> Tables {
+  var rows = List<Row>()
+  for at, tie in case.ties { rows += published_rows("index {at}", tie.months) }
+  Tables.of(rows.reversed())
 }
 
 fn published_rows(index: Str, months: [MonthOfIndex]) -> List<Row> {
@@ -149,6 +199,18 @@ fn limits_of(terms: Terms) -> Limits {
     }),
     max_rise: terms.max_rise.map(percent => Percent(percent)),
     max_fall: terms.max_fall.map(percent => Percent(percent)),
+  }
+}
+
+fn schedule_of(reviews: Reviews) -> Schedule {
+  Schedule { first_month: calendar_month(reviews.first), every_months: reviews.interval }
+}
+
+fn review_limits_of(reviews: Reviews) -> ReviewLimits {
+  ReviewLimits {
+    threshold_percent: reviews.threshold.map(percent => Percent(percent)),
+    max_rise: reviews.max_rise.map(percent => Percent(percent)),
+    max_fall: reviews.max_fall.map(percent => Percent(percent)),
   }
 }
 

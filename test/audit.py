@@ -19,6 +19,7 @@ INDEXES = ["wages", "metals", "electronics"]
 BASE_MONTH = 2016 * 12 + 5
 LAST_MONTH = 2028 * 12
 BASE_YEARS = [2015, 2020, 2025]
+REVIEW_LIMITS = {"threshold_percent": "Threshold #%", "max_rise": "Cap #% up", "max_fall": "Cap #% down"}
 
 Order = namedtuple("Order", "due delivered quantity is_excused")
 
@@ -86,6 +87,14 @@ def random_contract(rng):
     }
 
 
+def with_reviews(rng, contract):
+    [product] = contract["products"]
+    limits = {name: rng.randint(0, 300) / 100 for name in REVIEW_LIMITS if rng.random() < 0.6}
+    first_month = month_text(BASE_MONTH + rng.randint(1, 24))
+    reviews = {"first_month": first_month, "every_months": rng.choice([5, 12, 18])}
+    return {**contract, "reviews": reviews, "products": [{**product, "review_limits": limits}]}
+
+
 def figures(pattern, text):
     """The numbers at each # of the pattern."""
     found = re.search(pattern.replace("#", r"([-+]?[\d.]+)"), text)
@@ -96,6 +105,14 @@ def figures(pattern, text):
 def selected_months(contract, month):
     last = max(month - contract["lag_months"], BASE_MONTH)
     return [month_text(last - back) for back in reversed(range(contract["average_months"]))]
+
+
+def review_months(contract, month):
+    """Returns the reviews up to this month, and the next one."""
+    year, number = contract["reviews"]["first_month"].split("-")
+    first, interval = int(year) * 12 + int(number) - 1, contract["reviews"]["every_months"]
+    past = list(range(first, month + 1, interval))
+    return past, first + interval * len(past)
 
 
 def series_spans(tables):
@@ -180,7 +197,7 @@ def audit_change(section, ratio, limits):
     return 1 + change / 100
 
 
-def audit_quote(text, month, contract, tables, spans):
+def audit_quote(text, month, contract, tables, spans, label="Unit price"):
     """Returns the unit price."""
     [product] = contract["products"]
     *index_sections, shares_section, price_section = text.split("\n\n")[1 : len(INDEXES) + 3]
@@ -201,7 +218,55 @@ def audit_quote(text, month, contract, tables, spans):
     factor = audit_change(price_section, total / 100, product["limits"])
     original = exact(product["price"])
     price = rounded(original * factor, 2)
-    assert figures("Unit price +EUR # × # = EUR #", price_section) == [original, factor, price]
+    assert figures(label + " +EUR # × # = EUR #", price_section) == [original, factor, price]
+    return price
+
+
+def audit_step(line, month, before, formula, product):
+    """Returns the price after the review."""
+    original, limits = exact(product["price"]), product["review_limits"]
+    amounts = {name: rounded(before * exact(limit) / 100, 2) for name, limit in limits.items()}
+    cap = amounts.get("max_rise" if formula > before else "max_fall", math.inf)
+    after, outcome = formula, "to the formula price"
+    if abs(formula - before) <= amounts.get("threshold_percent", -1):
+        after, outcome = before, "held by the threshold"
+    elif abs(formula - before) > cap:
+        after, outcome = before + (cap if formula > before else -cap), "held by the cap"
+    if after > original >= formula or after < original <= formula:
+        after, outcome = original, "back to the original"
+    pattern = f"^  {month_text(month)} +# +# +# +{outcome}" + " +#" * len(amounts) + "$"
+    assert figures(pattern, line) == [before, formula, after, *amounts.values()]
+    return after
+
+
+def audit_history(text, months, contract, tables, spans):
+    """Returns the price after each review."""
+    [product] = contract["products"]
+    formulas, _, history = text.partition("History of the price, in EUR\n\n")
+    quotes = formulas.split("Formula price at the review of ")[1:]
+    headings, *lines = history.split("\n\n")[0].split("\n")
+    assert len(quotes) == len(lines) == len(months)
+    if months:
+        limits = product["review_limits"]
+        columns = "".join(" +" + REVIEW_LIMITS[name] for name in limits)
+        pattern = f"Review +Before +Formula +After +Step{columns}$"
+        assert figures(pattern, headings) == [exact(limit) for limit in limits.values()]
+
+    price, prices = exact(product["price"]), {}
+    for month, quote, line in zip(months, quotes, lines):
+        assert quote.startswith(f"{month_text(month)}\n")
+        formula = audit_quote(quote, month, contract, tables, spans, "Formula price")
+        price = prices[month] = audit_step(line, month, price, formula, product)
+    return prices
+
+
+def audit_price_in_force(text, month, contract, reviewed_prices):
+    past, _ = review_months(contract, month)
+    if past:
+        price, source = reviewed_prices[past[-1]], f"after the review of {month_text(past[-1])}"
+    else:
+        price, source = exact(contract["products"][0]["price"]), "the original price"
+    assert figures(f"Unit price +EUR #, {source}", text) == [price]
     return price
 
 
@@ -213,7 +278,17 @@ def priced_months(order):
 
 
 def audit_statement(text, order, contract, tables, spans):
-    heading, *quotes = text.split("Price on the ")
+    opening, *quotes = text.split("Price on the ")
+    heading, history = opening.split("\n\n", 1)
+    schedule = {}
+    if "reviews" in contract:
+        past, upcoming = review_months(contract, order.delivered)
+        reviewed_prices = audit_history(history, past, contract, tables, spans)
+        schedule["Reviews"] = "every {every_months} months from {first_month}".format(**contract["reviews"])
+        schedule["Next review"] = month_text(upcoming)
+    else:
+        assert history == ""
+
     delay = ", after an excused delay" if order.is_excused else ", delayed by the supplier"
     assert dict(re.findall("(.+?)  +(.+)", heading)) == {
         "Contract": contract["name"],
@@ -222,6 +297,7 @@ def audit_statement(text, order, contract, tables, spans):
         "Product": "head",
         "Due": date_text(order.due),
         "Delivered": date_text(order.delivered) + (delay if order.delivered > order.due else ""),
+        **schedule,
     }
 
     months, prices = priced_months(order), []
@@ -229,14 +305,19 @@ def audit_statement(text, order, contract, tables, spans):
     assert ("the lower of the two prices" in text) == ("due date" in months)
     for quote, (occasion, month) in zip(quotes, months.items()):
         assert quote.startswith(f"{occasion}, {date_text(month)}\n")
-        prices.append(audit_quote(quote, month, contract, tables, spans))
+        if "reviews" in contract:
+            prices.append(audit_price_in_force(quote, month, contract, reviewed_prices))
+        else:
+            prices.append(audit_quote(quote, month, contract, tables, spans))
     expected = [order.quantity, min(prices), order.quantity * min(prices)]
     assert figures("Invoice: # × EUR # = EUR #", text) == expected
 
 
 def needed_rows(order, contract, spans):
-    rows = set()
-    for priced in [BASE_MONTH, *priced_months(order).values()]:
+    months, rows = list(priced_months(order).values()), set()
+    if "reviews" in contract:
+        months, _ = review_months(contract, max(months))
+    for priced in [BASE_MONTH, *months] if months else []:
         for index, month in itertools.product(INDEXES, selected_months(contract, priced)):
             row, links = find_row(index, month, spans)
             rows.update([row], *(link.old_rows + link.new_rows for link in links))
@@ -279,13 +360,17 @@ def audit(order, contract, tables):
     return not missing
 
 
-for seed in range(500):
+for seed in range(750):
     rng = random.Random(seed)
     contract, tables = random_contract(rng), random_tables(rng)
+    if seed >= 500:
+        contract = with_reviews(rng, contract)
     due, delivered = rng.randint(BASE_MONTH, LAST_MONTH), rng.randint(BASE_MONTH, LAST_MONTH)
     order = Order(due, delivered, quantity=rng.randint(1, 500), is_excused=rng.random() < 0.2)
     assert audit(order, contract, tables)
 
     # Losing a row that was used usually loses the price. At a series' end, it may just move a link.
-    del tables[rng.choice(sorted(needed_rows(order, contract, series_spans(tables))))]
+    # Before the first review no row is used, so any may go.
+    used = needed_rows(order, contract, series_spans(tables))
+    del tables[rng.choice(sorted(used or tables))]
     audit(order, contract, tables)
