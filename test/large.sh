@@ -26,3 +26,18 @@ awk 'BEGIN {
 # Nineteen rises of 1% make a factor of 1.208109.
 "$PROGRAM" contract.json indexes.csv all 2099-12-31 > out
 grep -qxF 'Invoice: 1 × EUR 12081.09 = EUR 12081.09' out
+
+"$PROGRAM" contract.json indexes.csv --price-list 2099-12-31 > out
+[ "$(wc -l < out)" -eq 10001 ]
+[ "$(tail -n 1 out)" = 'all;10000,00;12081,09' ]
+
+# The same, with 20 reviews. A cap of 0.01% lets each but the first add just 1.00.
+sed -e 's/"products"/"reviews": {"first_month": "2004-12", "every_months": 60}, &/' \
+  -e 's/"id": "all"/&, "review_limits": {"max_rise": 0.01}/' contract.json > reviewed.json
+
+"$PROGRAM" reviewed.json indexes.csv all 2099-12-31 --due 2099-11-30 > out
+[ "$(grep -c '^Formula price at the review of' out)" -eq 20 ]
+grep -qxF 'Invoice: 1 × EUR 10018.00 = EUR 10018.00' out
+
+"$PROGRAM" reviewed.json indexes.csv --price-list 2099-12-31 > out
+[ "$(tail -n 1 out)" = 'all;10000,00;10019,00' ]
