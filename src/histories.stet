@@ -1,7 +1,9 @@
 // Takes a product's price through each of its reviews, from the original price on.
 import time { Date, YearMonth }
-import ./amounts { Price }
+import ./amounts { Price, hundred_percent }
 import ./contracts { Contract, Product }
+import ./coverage { formula_days, has_ordinary_past, is_complete, is_covered, ordinary_order }
+import ./levels { ordinary_growth }
 import ./quotes { Quote, quote }
 import ./schedules { Schedule }
 import ./steps { ReviewLimits, Step }
@@ -13,15 +15,110 @@ pub data Review { month: YearMonth, formula: Quote, step: Step }
 // Every review up to some date. There's no next one if the calendar ends before it.
 pub data History { schedule: Schedule, reviews: List<Review>, next_month: YearMonth? }
 
+// Whether these are the schedule's first reviews, each starting from the price that the last left.
+pub spec fn are_reviews(
+  reviews: [Review],
+  schedule: Schedule,
+  contract: Contract,
+  tables: Tables,
+  product: Product,
+) -> Bool {
+  limits = product.review_limits else ReviewLimits {}
+  every number, review in reviews {
+    before = if number == 0 { product.price } else { reviews[number - 1].step.after }
+    schedule.month(number) == review.month
+      and quote(contract, tables, product, schedule.day(number)) returns _
+      and review.formula == quote(contract, tables, product, schedule.day(number))
+      and review.step == limits.step(product.price, before, review.formula.unit_price)
+  }
+}
+
+// Whether a price keeps to the product's own caps, to the nearest cent.
+pub spec fn is_within_caps(price: Price, product: Product) -> Bool {
+  one = hundred_percent.units
+  moved = (price.units - product.price.units) * one
+  not (product.limits.max_rise is some(rise) and moved > product.price.units * rise.units + one / 2)
+    and not (product.limits.max_fall is some(fall)
+      and -moved > product.price.units * fall.units + one / 2)
+}
+
 // Returns none if the contract has no reviews.
 pub fn history_until(contract: Contract, tables: Tables, product: Product, date: Date) -> History? {
+  claim if contract.reviews is none { succeeds and result is none }
+  claim if succeeds and contract.reviews is some(schedule) {
+    result is some(history)
+      and history.schedule == schedule
+      and history.reviews.size == schedule.count_by(date)
+      and are_reviews(history.reviews, schedule, contract, tables, product)
+      and history.next_month == schedule.month(history.reviews.size)
+  }
+
+  claim if contract.reviews is some(schedule) and schedule.count_by(date) == 0 { succeeds }
+
+  // A review's figures don't depend on how many reviews come after it.
+  claim every longer: List<Review> {
+    if contract.reviews is some(schedule)
+        and are_reviews(longer, schedule, contract, tables, product)
+        and schedule.count_by(date) <= longer.size {
+      succeeds and result is some(history) and history.reviews == longer[..history.reviews.size]
+    }
+  }
+
+  // If an index value is missing, there's no history. Otherwise there is, unless it's enormous.
+  spec days = formula_days(contract, date)
+
+  claim if is_covered(contract, tables, product, date) { succeeds or fails :too_large }
+  claim if succeeds and result is not none {
+    every day in days { is_complete(contract, tables, product, day) }
+  }
+
+  // What bounds every formula price bounds every price in force.
+  claim if succeeds and result is some(history) {
+    every review in history.reviews { is_within_caps(review.step.after, product) }
+  }
+
+  claim if is_covered(contract, tables, product, date)
+      and has_ordinary_past(contract, tables, product, date)
+      and product.price <= ordinary_order {
+    succeeds
+      and if result is some(history) {
+        every review in history.reviews {
+          review.step.after.units <= ordinary_growth * product.price.units
+        }
+      }
+  }
+
   schedule = try contract.reviews
   limits = product.review_limits else ReviewLimits {}
   count = schedule.count_by(date)
 
   var reviews = List<Review>()
   for number in 0..count {
+    invariant reviews.size == number and are_reviews(reviews, schedule, contract, tables, product)
+    invariant every longer: List<Review> {
+      if are_reviews(longer, schedule, contract, tables, product) and count <= longer.size {
+        reviews == longer[..number]
+      }
+    }
+
+    invariant every review in reviews { is_within_caps(review.step.after, product) }
+    invariant if is_covered(contract, tables, product, date)
+        and has_ordinary_past(contract, tables, product, date)
+        and product.price <= ordinary_order {
+      every review in reviews {
+        review.step.after.units <= ordinary_growth * product.price.units
+      }
+    }
+
     month = schedule.month(number) else panic("a review that has taken effect has a month")
+    prove month.first_day() == days[number]
+    prove every longer: List<Review> {
+      if are_reviews(longer, schedule, contract, tables, product) and count <= longer.size {
+        longer[number].month == month
+          and quote(contract, tables, product, month.first_day()) returns _
+      }
+    }
+
     formula = quote(contract, tables, product, month.first_day())
     step = limits.step(product.price, price_after(reviews, product), formula.unit_price)
     reviews.push(Review { month, formula, step })

@@ -117,6 +117,14 @@ pub fn invoice(contract: Contract, tables: Tables, delivery: Delivery) -> Invoic
   proof contracts.an_id_names_one_product(contract, product)
 
   history = history_until(contract, tables, product, delivery.delivered)
+
+  // The due date shares the delivery's history, and gets the price that it would have by itself.
+  proof if delivery.is_late() {
+    prices.a_longer_history_changes_nothing(
+      contract, tables, product, delivery.due, delivery.delivered,
+    )
+  }
+
   as_delivered = price_from(history, contract, tables, product, delivery.delivered)
   as_due: PriceInForce? = if delivery.is_late() and not delivery.is_delay_excused {
     price_from(history, contract, tables, product, delivery.due)

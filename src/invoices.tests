@@ -1,5 +1,5 @@
 import ./contracts { Product, Share }
-import ./coverage { has_ordinary_indexes, is_complete }
+import ./coverage { formula_days, has_ordinary_indexes, is_complete }
 import ./limits { Limits }
 import ./samples {
   contract_for, date, market, month, novembers, reviewed_head, signal_head, tables_with, wage_chain,
@@ -114,6 +114,18 @@ test "the demo's data counts as complete and ordinary, until its tables end" {
   claim is_complete(contract, published, product, date("2026-04-30"))
   claim has_ordinary_indexes(contract, published, product, date("2026-04-30"))
   claim not is_complete(contract, published, product, date("2026-05-01"))
+}
+
+test "under reviews, a date rests on each review so far, and takes the indexes as of the latest" {
+  contract = yearly_contract([reviewed_head()])
+  head = contract.products[0]
+  published = tables_with([novembers("110 100")])
+  claim formula_days(contract, date("2026-12-31")) == [date("2025-01-01"), date("2026-01-01")]
+  claim is_covered(contract, published, head, date("2026-12-31"))
+  claim has_ordinary_past(contract, published, head, date("2026-12-31"))
+  claim not is_covered(contract, published, head, date("2027-01-01"))
+  claim not has_unchanged_indexes(contract, published, head, as_of(contract, date("2025-12-31")))
+  claim has_unchanged_indexes(contract, published, head, as_of(contract, date("2026-12-31")))
 }
 
 test "rows count as repeated once the index is back at its base value" {

@@ -3,6 +3,7 @@ import csv
 import time { Date }
 import ./amounts { Price }
 import ./contracts { Contract, Name, Product }
+import ./invoices { Delivery, invoice }
 import ./prices { price_in_force }
 import ./refusals { Refusal }
 import ./tables { Tables }
@@ -17,6 +18,27 @@ UnpricedProduct is Shown {
 
 pub fn price_list(contract: Contract, tables: Tables, date: Date) -> List<ListedPrice>
     fails UnpricedProduct {
+  claim never panics except ["deep recursion"]
+  claim terminates
+
+  // Every product is listed, in order, with its price in force.
+  claim if succeeds {
+    result.size == contract.products.size and every at, product in contract.products {
+      result[at].product_id == product.id
+        and result[at].original_price == product.price
+        and result[at].price == price_in_force(contract, tables, product, date).unit_price
+    }
+  }
+
+  // It's refused only for a product that has no price, and with that product's reason.
+  claim if fails unpriced {
+    any product in contract.products {
+      product.id == unpriced.product_id
+        and price_in_force(contract, tables, product, date) fails reason
+        and reason == unpriced.reason
+    }
+  }
+
   contract.products.map(product => listed_price(contract, tables, product, date))
 }
 
@@ -40,3 +62,25 @@ pub fn price_list_csv(list: [ListedPrice]) -> Text {
 }
 
 fn with_comma(price: Price) -> Text { price.text().replace(".", ",") }
+
+pub proof fn a_listed_price_is_what_is_billed(
+  contract: Contract,
+  tables: Tables,
+  date: Date,
+  at: Int,
+) {
+  require 0 <= at < contract.products.size
+
+  spec on_time = Delivery {
+    product_id: contract.products[at].id,
+    quantity: 1,
+    due: date,
+    delivered: date,
+  }
+
+  claim if price_list(contract, tables, date) returns list {
+    invoice(contract, tables, on_time) returns bill and bill.unit_price == list[at].price
+  }
+
+  contracts.an_id_names_one_product(contract, contract.products[at])
+}

@@ -1,11 +1,19 @@
 // The price that's in force on a date. It's that day's formula price, unless the contract has
 // reviews.
+part proofs/standing
+
 import time { Date, YearMonth }
 import ./amounts { Price }
 import ./contracts { Contract, Product }
-import ./histories { History, history_until }
+import ./coverage {
+  as_of, formula_days, has_ordinary_past, has_unchanged_indexes, is_complete, is_covered,
+  ordinary_order,
+}
+import ./histories { History, are_reviews, history_until, is_within_caps }
+import ./levels { ordinary_growth }
 import ./quotes { Quote, quote }
 import ./refusals { Refusal }
+import ./steps { is_on_formulas_side }
 import ./tables { Tables }
 
 // Where a price comes from.
@@ -22,6 +30,48 @@ pub fn price_in_force(
   product: Product,
   date: Date,
 ) -> PriceInForce {
+  claim if succeeds { result.date == date }
+
+  // Without reviews, it's the day's formula price.
+  claim if contract.reviews is none {
+    if quote(contract, tables, product, date) returns formula {
+      succeeds and result.basis == :formula(formula) and result.unit_price == formula.unit_price
+    }
+  }
+
+  // If an index value is missing, there's no price. Otherwise there is, unless it's enormous.
+  claim if succeeds { is_covered(contract, tables, product, date) }
+  claim if is_covered(contract, tables, product, date) { succeeds or fails :too_large }
+  claim if is_covered(contract, tables, product, date)
+      and has_ordinary_past(contract, tables, product, date)
+      and product.price <= ordinary_order {
+    succeeds and result.unit_price.units <= ordinary_growth * product.price.units
+  }
+
+  // Until the first review it's the original price, whatever the tables hold.
+  claim if contract.reviews is some(schedule)
+      and contract.base_month <= date.year_month() < schedule.first_month {
+    succeeds and result.basis is :original and result.unit_price == product.price
+  }
+
+  // After that, it names the latest review.
+  claim if succeeds
+      and contract.reviews is some(schedule)
+      and schedule.first_month <= date.year_month() {
+    result.basis is :review(month) and month == schedule.month(schedule.count_by(date) - 1)
+  }
+
+  // The rules for formula prices hold too, taking the indexes as of the latest review.
+  claim if succeeds { is_within_caps(result.unit_price, product) }
+  claim if succeeds and has_unchanged_indexes(contract, tables, product, as_of(contract, date)) {
+    result.unit_price == product.price
+  }
+
+  claim if succeeds and result.basis is not :original {
+    quote(contract, tables, product, as_of(contract, date)) returns formula
+      and is_on_formulas_side(result.unit_price, formula.unit_price, product.price)
+  }
+
   price_from(history_until(contract, tables, product, date), contract, tables, product, date)
 }
 
@@ -33,6 +83,19 @@ pub fn price_from(
   product: Product,
   date: Date,
 ) -> PriceInForce {
+  proved require if history is some(past) {
+    contract.reviews == past.schedule
+      and are_reviews(past.reviews, past.schedule, contract, tables, product)
+      and past.schedule.count_by(date) <= past.reviews.size
+  } else {
+    contract.reviews is none
+  }
+
+  claim if succeeds { is_covered(contract, tables, product, date) }
+  claim if succeeds and has_unchanged_indexes(contract, tables, product, as_of(contract, date)) {
+    result.unit_price == product.price
+  }
+
   past = history else {
     formula = quote(contract, tables, product, date)
     return PriceInForce { date, unit_price: formula.unit_price, basis: :formula(formula) }
@@ -42,7 +105,13 @@ pub fn price_from(
     fail Refusal.before_contract(date, contract.base_month)
   }
 
+  prove every number, day in formula_days(contract, date) {
+    past.reviews[number].formula == quote(contract, tables, product, day)
+      and is_complete(contract, tables, product, day)
+  }
+
   latest = past.reviews[..past.schedule.count_by(date)].last()
     else return PriceInForce { date, basis: :original, unit_price: product.price }
+  prove latest.formula == quote(contract, tables, product, as_of(contract, date))
   PriceInForce { date, basis: :review(latest.month), unit_price: latest.step.after }
 }
