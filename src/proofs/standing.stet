@@ -29,7 +29,6 @@ pub proof fn a_price_changes_only_at_a_review(
   }
 
   reviews_are_counted(schedule, then, now)
-  a_longer_history_changes_nothing(contract, tables, product, then, now)
 }
 
 pub proof fn a_review_takes_one_step(
