@@ -42,6 +42,7 @@ pub data Contract {
     reviews is not none or not has_review_limits(products),
     "can't have review_limits without reviews"
 
+// The terms for reviews may be left out, but a null could be a term that got lost.
 pub Product is Json { null_is_none = false }
 pub Contract is Json { null_is_none = false }
 

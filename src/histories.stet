@@ -53,6 +53,7 @@ pub fn history_until(contract: Contract, tables: Tables, product: Product, date:
       and history.next_month == schedule.month(history.reviews.size)
   }
 
+  // Before the first review, it needs nothing from the tables.
   claim if contract.reviews is some(schedule) and schedule.count_by(date) == 0 { succeeds }
 
   // A review's figures don't depend on how many reviews come after it.
@@ -128,6 +129,6 @@ pub fn history_until(contract: Contract, tables: Tables, product: Product, date:
 }
 
 // The price that these reviews leave in force.
-pub fn price_after(reviews: [Review], product: Product) -> Price {
+fn price_after(reviews: [Review], product: Product) -> Price {
   reviews.last()?.step.after else product.price
 }
