@@ -24,6 +24,29 @@ END
 stet run src/main.stet > printed
 { echo 'Please pay EUR 31682.64.'; cat "$library/demo/late-delivery.txt"; echo; } | diff - printed
 
+# It can also read an invoice's history, and get a price list.
+cp "$library/demo/reviews/contract.json" "$library/demo/reviews/indexes.csv" src
+cat > src/main.stet <<'END'
+import signals/indexed_prices { Contract, Delivery, Tables, invoice, price_list, price_list_csv }
+import time { Date }
+
+const contract_json: Str = embed "contract.json"
+const indexes_csv: Str = embed "indexes.csv"
+
+fn main() {
+  contract = Contract.from_json(contract_json)
+  tables = Tables.from_csv(indexes_csv)
+  day = Date.read("2027-01-08") else panic("the test gave a bad date")
+  delivery = Delivery { product_id: "signal-head", quantity: 1, due: day, delivered: day }
+  history = invoice(contract, tables, delivery).history else panic("the demo has reviews")
+  Console.print(history.reviews.map(review => "{review.step.after}").join(" "))
+  Console.print(price_list_csv(price_list(contract, tables, day)).trim_end())
+}
+END
+
+stet run src/main.stet > printed
+{ echo '1250.00 1300.00 1343.43 1383.34'; cat "$library/demo/reviews/price-list.csv"; } | diff - printed
+
 # It can't print a calculation that the library didn't make: each of these fails to compile.
 expect_error() {
   cat > src/misuse.stet <<END
