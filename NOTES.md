@@ -46,9 +46,9 @@
 - Each review counts from the price that the one before it left, whether or not anything was delivered.
 - The history and the next review's month go by the delivery date, whatever the due date is.
 - There's no next review if it would fall after the year 9999.
-- `review_limits` without `reviews` is refused even if it's empty. Neither they nor their fields may
-  be `null`.
-- A refused price list names the first product that has no price, and its earliest review that fails.
+- `review_limits` without `reviews` is refused even if it's empty. A `null` is refused for either of
+  them, and for any of their fields.
+- A refused price list names only the first product that has no price.
 - The price list's lines end in LF. Its ids are written unaltered, even one such as `=1+1` that a
   spreadsheet would take for a formula.
 - Between commas, a misspelled or repeated heading counts as an extra column.

@@ -2,7 +2,8 @@
 
 A library, with a small command, that prices a delivery under a long-term contract that's tied to
 wage and material indexes. It selects the months, links series that changed their base year, applies
-thresholds and caps, and writes out a calculation that the customer can check by hand.
+thresholds and caps, and writes out a calculation that the customer can check by hand. Prices may
+stand between reviews, and it can list them all for a date.
 
     price = original price × (fixed share + Σ share × current index / base index)
 
@@ -17,6 +18,17 @@ The last one prints [demo/late-delivery.txt](demo/late-delivery.txt). The demo's
 A delivery after `--due` gets the lower of the two dates' prices, unless `--excused` says that the
 delay wasn't the supplier's fault. Without `--due`, it counts as on time. The exit code is 1 if the
 delivery can't be priced, 2 for a bad file or option, and 3 if output was lost.
+
+The second demo's prices stand between [reviews](#reviews):
+
+    tmp/main demo/reviews/contract.json demo/reviews/indexes.csv signal-head 2027-01-08 --due 2026-12-18 --quantity 24
+    tmp/main demo/reviews/contract.json demo/reviews/indexes.csv --price-list 2027-01-08
+
+These print [its calculation](demo/reviews/late-delivery.txt) and
+[its price list](demo/reviews/price-list.csv). `--price-list` gives what an on-time delivery of each
+product costs on that date, with or without reviews, as CSV with semicolons and decimal commas. It
+takes no product, `--due`, `--excused` or `--quantity`. If a product has no price, it prints no list,
+names the product and the reason, and exits with 1.
 
 ## The library
 
@@ -40,6 +52,15 @@ An `Invoice` holds every figure of the calculation, which you can read but not e
 price, `invoice` fails with a [`Refusal`](src/refusals.stet). You can also build a `Contract`
 directly, and call `Tables.of(rows)`.
 
+Its `as_delivered` and `as_due` are each a [`PriceInForce`](src/prices.stet), whose `basis` is the
+day's `Quote` if the contract has no reviews. Otherwise it's the review that the date falls under, or
+the original price. The invoice's [`history`](src/histories.stet) then has the schedule, the next
+review's month, and each review up to the delivery, with its `Quote` and its
+[`Step`](src/steps.stet).
+
+`price_list(contract, tables, date)` lists every product's price, or fails with an `UnpricedProduct`.
+`price_list_csv` writes that list as the command does.
+
 ## The contract
 
 It's JSON, as in [demo/contract.json](demo/contract.json). An unknown field is refused.
@@ -50,16 +71,37 @@ It's JSON, as in [demo/contract.json](demo/contract.json). An unknown field is r
 | `base_month` | The month whose index values the original prices belong to. |
 | `lag_months` | A delivery uses the indexes of this many months earlier. |
 | `average_months` | Optional. Both the base and the current index are means of this many months, ending in the selected one. |
+| `reviews` | Optional. A `first_month` after the base month, and `every_months`, which is at least 1. |
 | `products` | Each has an `id`, a `price` in euros, a `fixed_percent` and `shares`. |
 | `shares` | Each has a `percent`, an `index`, and the `base_year` of the series that the contract names. |
 | `limits` | Optional. A share's apply to its index's change, and a product's to the weighted total. |
+| `review_limits` | Optional, on a product, and only with `reviews`. They limit each review's step. |
 
-Each of the limits is optional, and the threshold applies before the caps.
+Each of the `limits` is optional, and the threshold applies before the caps.
 
 | Limit | Meaning |
 |-|-|
 | `threshold` | A change of up to and including its `percent`, either way, is ignored. Beyond that, `counts` is `whole` or `excess`. |
 | `max_rise`, `max_fall` | The most that counts, in percent since the base month. |
+
+### Reviews
+
+With `reviews`, as in [demo/reviews/contract.json](demo/reviews/contract.json), a delivery costs the
+price in force on its date. Until the first review that's the original price, which needs no index
+values. A review takes effect on its month's first day:
+
+1. The *formula price* is that day's price by the rules above, with all `limits`.
+2. Each of the `review_limits` becomes an amount: its percentage of the price in force, rounded to the
+   cent, with a half going up. They're `threshold_percent`, `max_rise` and `max_fall`. Each is
+   optional and at least 0, and `max_fall` is at most 100.
+3. If the two prices differ by no more than the threshold's amount, the price stands. Otherwise it
+   moves to the formula price, but by at most the cap's amount. What's held back can count at later
+   reviews, and is never billed for earlier deliveries.
+4. If that leaves the price above the original while the formula price isn't, or below it while the
+   formula price isn't, it becomes exactly the original, whatever the review limits are.
+
+A price needs the index values of every review up to its date, with their links, and no others. So
+keep the old rows in the tables.
 
 ## The index tables
 
@@ -86,7 +128,7 @@ this: add the new series' value for that year's December.
 
 ## What's proved, and what's tested
 
-The proofs run from `Tables.of(rows)` and a `Contract` to the `Invoice`. Unless a line says otherwise,
+The proofs run from `Tables.of(rows)` and a `Contract` to the `Invoice` or the price list. Unless a line says otherwise,
 they hold for any index values, including rounded series that disagree where they overlap.
 
 **From the rows to an index's change**
@@ -107,7 +149,7 @@ they hold for any index values, including rounded series that disagree where the
   does average 100 in its base year, the change is the underlying one. Rounding in the published
   values can't be undone, so for real series that's only approximately so.
 
-**The price**
+**The formula price,** which is the price in force if there are no reviews
 - It follows the formula above with its thresholds and caps. It stays within the product's caps to
   the nearest cent, and doesn't move while the rounded change is within the product's threshold. It
   rises only if an index rose, and falls only if one fell.
@@ -115,32 +157,51 @@ they hold for any index values, including rounded series that disagree where the
   the named series' rows for the current months repeat those for the base months. It's also so if no
   series moves from the first base month to the last current one, whatever value each stands at.
   There, a series with no overlap has to stand at 100, and the old one at its mean for that base year.
+
+**The price in force, with reviews**
+- It's the original price until the first review. It changes only on the first day of a review's month,
+  only toward that day's formula price, and never past it.
+- Each limit's amount is its percentage of the price before, to the cent. A step breaks a limit only
+  to return to the original price, and only if step 4 calls for it. It holds back nothing that the
+  limits would allow.
+- The price stays within the caps of the product's `limits`, to the nearest cent. It's above the
+  original only if the latest review's formula price is, and below it only if that is. So it's exactly
+  the original price in all the cases above, taking the indexes as of the latest review.
+
+**The invoice and the price list,** with or without reviews
 - A delivery that the supplier delayed never costs more than the same delivery on its due date, by
   the same tables. If the late one has a price, so does the on-time one, unless its total is too
   large to hold.
 - An invoice names the contract and the delivery that were asked about, `as_delivered` and `as_due`
-  are the calculations for its dates, and the billed price is theirs: the lower one, if the supplier
-  was late.
+  are the prices in force on its dates, and the billed price is theirs: the lower one, if the supplier
+  was late. Its history has each review up to the delivery, once and in order.
+- A price list has every product in the contract's order, at the price that an on-time delivery is
+  billed. It's refused only for a product that has no price, and with that product's reason.
 
 **Whether there's a price**
 - If a value that the price needs is missing, even one for a link, there's no price. But the tables
-  decide where a series starts and ends, so a missing first or last row may just move a link.
+  decide where a series starts and ends, so a missing first or last row may just move a link. With
+  reviews, it needs the values of each review so far.
 - If they're all there, a product of the contract gets a price on any date from the base month on,
   unless a figure is too large. None is, while index values are at most a trillion, no index has grown
-  more than a thousandfold, and the order is worth at most a trillion euros at its original price.
-- `invoice` always ends with an invoice or a refusal, unless it runs out of memory or stack.
+  more than a thousandfold by that date or by any review so far, and the order is worth at most a
+  trillion euros at its original price.
+- `invoice` and `price_list` always end with an answer or a refusal, unless they run out of memory or
+  stack.
 
-The claims' terms are in [levels.stet](src/levels.stet) and [coverage.stet](src/coverage.stet), and
-`stet prove --list-claims` lists the claims. They rely on those of Stet's own libraries.
+The claims' terms are in [levels.stet](src/levels.stet), [coverage.stet](src/coverage.stet) and
+[steps.stet](src/steps.stet), and `stet prove --list-claims` lists the claims. They rely on those of
+Stet's own libraries.
 
 **Checked at run time,** whenever a product is read or built: its shares total exactly 100%. A file
 that breaks this is refused, and code that builds such a product panics. The same goes for a
-contract's products having different ids.
+contract's products having different ids, its first review coming after its base month, and its having
+reviews if a product has review limits.
 
 **Only tested:** reading the JSON and the CSV, which missing value a refusal names, the printed
-calculation, and the command. That a value with a decimal comma is read whole or refused is tried
-with random values, column orders and extra columns, for each separator, in rows that have all four
-of their cells. Prices are compared with a plain model under random rebasing.
-test/audit.py checks 500 printed calculations against rounded tables, choosing the links itself, and
-then tries each again with a row missing. test/outside-caller.sh runs the example above in a project
-of its own.
+calculation, the price list's CSV, and the command. That a value with a decimal comma is read whole or
+refused is tried with random values, column orders and extra columns, for each separator, in rows that
+have all four of their cells. Prices are compared with a plain model under random rebasing, with and
+without reviews. test/audit.py checks 750 printed calculations against rounded tables, 250 of them with
+reviews. It chooses the links itself, and then tries each again with a row missing.
+test/outside-caller.sh runs the example above in a project of its own.
