@@ -1,10 +1,14 @@
 # Notes
 
 ## Open questions for the owner
-- **Should a review's price be final once the city has been told it?** Every review is worked out
-  again from the tables passed in. So if an old index value is corrected, that review's price changes,
-  and under review limits the later ones may too. They can then differ from a price list that was
-  sent. The alternative is to record each agreed price in the contract.
+- **May rounding to `round_to` override rules 2, 5, 9, 10 or 12?** The ticket asks for the nearest
+  multiple and doesn't name them, so they're kept. Where the nearest multiple would break one, the
+  price is rounded back toward where it started, and no further. With a `round_to` of 1:
+  - EUR 1234.50 stays 1234.50, and not 1235.00, if its indexes are unchanged or within a threshold.
+  - EUR 1010.00 capped at 5%, by `limits` or `review_limits`, becomes 1060.00, and not 1061.00.
+  - EUR 1234.60 that falls to 1234.55 stays 1234.60, and doesn't rise to 1235.00.
+- **Should a price be able to move if a review's cap comes to less than `round_to`?** Each review
+  counts from the rounded price, so EUR 10.00 with a `max_rise` of 3 and a `round_to` of 1 never rises.
 
 ## Rules that must always hold
 1. A product's fixed share and indexed shares total exactly 100%.
@@ -24,6 +28,10 @@
    past it.
 10. No step breaks a review limit, except to return to the original price.
 11. Rules 1 to 8 hold for prices in force too, taking the indexes as of the latest review.
+12. A formula price is above the original only if an index rose, and below it only if one fell.
+13. Rounding a price changes it by less than `round_to`.
+14. A listed price is the one that an on-time delivery is billed.
+15. A `round_to` of 0.01 gives the same prices as none.
 
 ## Other rules that a user would notice
 - The thresholds and caps in `limits` are measured from the contract's base month, and don't start
@@ -31,7 +39,14 @@
 - Links stay exact, from the published values. No office's chaining factor is used.
 - Means are exact. Each index's factor and the weighted total are rounded to six places
   before their limits apply, so a change of 2.00004% doesn't exceed a threshold of 2%.
-- The unit price is rounded to the cent, with a half going up, and then multiplied by the quantity.
+- The unit price is rounded to the cent, then to any `round_to`, each with a half going up, and then
+  multiplied by the quantity.
+- The original price needn't be a multiple of `round_to`. It's billed as it is until the first review,
+  and always for a product with no indexed shares.
+- A share's `limits` decide how far its index counts as having moved, and don't bound the rounding. So
+  an index within its threshold hasn't risen, and a capped index's price goes to the nearest multiple.
+- A review compares the price in force with the rounded formula price, also to decide on a return to
+  the original price. Its limits' amounts stay in cents.
 - Percentages and index values have at most four decimal places, and prices two. More are refused,
   unless they're zeros, so a price of `1.250` is EUR 1.25.
 - A share of 0% still needs its index's values.
