@@ -103,6 +103,10 @@ values. A review takes effect on its month's first day:
 A price needs the index values of every review up to its date, with their links, and no others. So
 keep the old rows in the tables.
 
+A review's price isn't final. Every review is worked out from the tables passed in, so a corrected
+value corrects the prices, even those on a list that was already sent. Where a city has agreed that a
+price is final, keep the value as first published in that contract's tables.
+
 ## The index tables
 
 They're CSV with the columns `index`, `base_year`, `month` and `value`, in any order, as in

@@ -60,3 +60,9 @@ test "before the first review, the history is empty" {
   past = history(reviewed_head(), "", "2024-12-31")
   expect past.reviews.is_empty() and past.next_month == month("2025-01")
 }
+
+test "a corrected value corrects its review's price, and those that count from it" {
+  head = reviewed_head(ReviewLimits { max_rise: 3 })
+  expect history(head, novembers("102.5 110"), "2026-06-10").prices() == [1020, 1050.60]
+  expect history(head, novembers("101.25 110"), "2026-06-10").prices() == [1010, 1040.30]
+}
