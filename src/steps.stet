@@ -3,6 +3,7 @@ import json { Json }
 import ./amounts { Euros, Portion, Price, hundred_percent }
 import ./fractions { is_rounding }
 import ./limits { Margin }
+import ./rounding { is_between }
 
 // Each is a percentage of the price that's in force before the review.
 pub data ReviewLimits {
@@ -51,10 +52,6 @@ pub spec fn Step.allows(self, price: Price) -> Bool {
   (price == @before or not @is_within_threshold())
     and not (@amounts.max_rise is some(rise) and price.units - @before.units > rise)
     and not (@amounts.max_fall is some(fall) and @before.units - price.units > fall)
-}
-
-pub spec fn is_between(price: Price, one_end: Price, other_end: Price) -> Bool {
-  one_end <= price <= other_end or other_end <= price <= one_end
 }
 
 pub spec fn is_on_formulas_side(price: Price, formula: Price, original: Price) -> Bool {

@@ -1,8 +1,9 @@
 // A price stands between reviews, and takes one step at each. Nothing here runs.
 part of prices
 
+import ../rounding { is_between }
 import ../schedules { Schedule }
-import ../steps { ReviewLimits, is_between }
+import ../steps { ReviewLimits }
 
 // Whether a review takes effect after the first date, and by the second. They're in the same month,
 // or in two in a row.
