@@ -14,6 +14,7 @@ import ./src/price_lists
 import ./src/prices
 import ./src/quotes
 import ./src/refusals
+import ./src/rounding
 import ./src/schedules
 import ./src/statements
 import ./src/steps
@@ -61,6 +62,7 @@ pub type Margin = limits.Margin
 pub type Schedule = schedules.Schedule
 pub type Interval = schedules.Interval
 pub type ReviewLimits = steps.ReviewLimits
+pub type Increment = rounding.Increment
 
 // The index tables.
 pub type Tables = tables.Tables

@@ -3,6 +3,7 @@ import json { Json }
 import time { Year, YearMonth }
 import ./amounts { Portion, Price, hundred_percent }
 import ./limits { Limits }
+import ./rounding { Increment }
 import ./schedules { Schedule }
 import ./steps { ReviewLimits }
 
@@ -35,6 +36,7 @@ pub data Contract {
   lag_months: Lag,                 // A delivery uses the indexes of this many months earlier.
   average_months: MonthCount = 1,  // Each index is averaged over this many months.
   reviews: Schedule? = none,       // With these, a price stands from one review to the next.
+  round_to: Increment? = none,     // Indexed prices are rounded to a multiple of this.
   products: List<Product>,
 }
   where has_distinct_ids(products), "can't have two products with the same id",
@@ -42,7 +44,7 @@ pub data Contract {
     reviews is not none or not has_review_limits(products),
     "can't have review_limits without reviews"
 
-// The terms for reviews may be left out, but a null could be a term that got lost.
+// The terms for reviews and rounding may be left out, but a null could be a term that got lost.
 pub Product is Json { null_is_none = false }
 pub Contract is Json { null_is_none = false }
 

@@ -117,3 +117,18 @@ test "one of a product's other limits may still be null" {
     product_json("20", "50", "30").replace(`"price"`, `"limits": {"max_rise": null}, "price"`)
   expect Contract.from_json(contract_json(product)).products[0].limits == Limits {}
 }
+
+fn rounded_json(round_to: Str) -> Text {
+  contract_json("").replace(`"products"`, `"round_to": ` + round_to + `, "products"`)
+}
+
+test "round_to is written like a price" {
+  (written, cents) = each(("0.01", 1), ("0.10", 10), ("0.250", 25), ("1", 100))
+  expect Contract.from_json(rounded_json(written)).round_to?.units == cents
+  expect Contract.from_json(contract_json("")).round_to is none
+}
+
+test "any other round_to is refused" {
+  written = each("0", "-1", "0.005", "0.015", "null", "true", `"ten cents"`, "[1]", "1e30")
+  expect complaint(rounded_json(written)).starts_with(`"round_to": `)
+}

@@ -245,3 +245,17 @@ test "bad terms for reviews exit with 2" with scenarios {
     }
   })
 }
+
+fn with_round_to(contract: Str, round_to: Str) -> Text {
+  contract.replace(`"products"`, `"round_to": ` + round_to + `, "products"`)
+}
+
+test "a bad round_to exits with 2" with scenarios {
+  with_demo(() => {
+    for round_to in ["0", "-1", "0.005", "null"] {
+      outcome = list_in_march(with_round_to(head_and_pole, round_to))
+      expect outcome.exit_code == 2 and outcome.stdout == ""
+      expect outcome.stderr.starts_with(`indexed-price: contract: "round_to": `)
+    }
+  })
+}
