@@ -20,6 +20,8 @@ import ./src/statements
 import ./src/steps
 import ./src/tables
 
+pub type Obstacle = quotes.Obstacle
+
 // Works out what a delivery costs, with every figure of the calculation.
 pub fn invoice(contract: Contract, tables: Tables, delivery: Delivery) -> Invoice fails Refusal {
   claim same as invoices.invoice

@@ -1,5 +1,5 @@
 import ./contracts { Share }
-import ./samples { date, novembers, reviewed_head, tables_with, yearly_contract }
+import ./samples { date, novembers, reviewed_head, rounded_contract, tables_with, yearly_contract }
 import ./steps { ReviewLimits }
 
 fn pole(index: Str, review_limits: ReviewLimits?) -> Product {
@@ -22,6 +22,11 @@ test "without reviews, it has the day's prices, in the contract's order" {
   contract = Contract { ..yearly_contract([pole("wages", none), reviewed_head()]), reviews: none }
   expect listed(contract, "2025-01-15")
     == "product;original_price;price\npole;1234,50;1357,95\nhead;1000,00;1080,00\n"
+}
+
+test "with round_to, it has the rounded prices, still with two places" {
+  expect listed(rounded_contract(1, [reviewed_head(), pole("wages", none)]), "2025-01-15")
+    == "product;original_price;price\nhead;1000,00;1080,00\npole;1234,50;1358,00\n"
 }
 
 test "one product with no price refuses the list" {

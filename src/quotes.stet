@@ -11,6 +11,7 @@ import ./limits { LimitedChange }
 import ./months { base_months, delivery_months }
 import ./movements { Movement, measure, ordinary_change }
 import ./refusals { Refusal }
+import ./rounding { Increment, nearest_multiple, round_back }
 import ./tables { Tables }
 
 // The factor 1, in the units of a Percent.
@@ -18,7 +19,17 @@ const one = hundred_percent.units
 
 pub data Line { share: Share, movement: Movement, change: LimitedChange }
 
-pub data Quote { date: Date, lines: List<Line>, change: LimitedChange, unit_price: Price }
+// What keeps a formula price from the nearest multiple of the contract's `round_to`.
+pub type Obstacle = threshold | cap | no_index_rose | no_index_fell
+
+pub data Quote {
+  date: Date,
+  lines: List<Line>,
+  change: LimitedChange,
+  to_the_cent: Price,  // The price before it's rounded to any `round_to`.
+  obstacle: Obstacle?,
+  unit_price: Price,
+}
 
 pub fn quote(contract: Contract, tables: Tables, product: Product, date: Date) -> Quote {
   // If an index value is missing, there's no price. Otherwise there is, unless it's enormous.
@@ -48,7 +59,7 @@ pub fn quote(contract: Contract, tables: Tables, product: Product, date: Date) -
     is_rounding(result.change.measured.units, weighted_changes(result.lines), one)
       and result.change == product.limits.apply(result.change.measured)
       and is_rounding(
-        result.unit_price.units,
+        result.to_the_cent.units,
         product.price.units * (one + result.change.counted.units),
         one,
       )
@@ -104,8 +115,41 @@ pub fn quote(contract: Contract, tables: Tables, product: Product, date: Date) -
 
   lines = product.shares.map(share => line_for(share, tables, base, current))
   change = product.limits.apply(total_change(product, lines))
-  unit_price = adjusted(product.price, change.counted)
-  Quote { date, lines, change, unit_price }
+  to_the_cent = in_euros(adjusted(product.price, change.counted))
+  unrounded = Quote { date, lines, change, to_the_cent, obstacle: none, unit_price: to_the_cent }
+  if contract.round_to is some(increment) {
+    unrounded.rounded(increment, product)
+  } else {
+    unrounded
+  }
+}
+
+fn Quote.rounded(take self, increment: Increment, product: Product) -> Quote {
+  nearest = nearest_multiple(@to_the_cent, increment)
+  obstacle = @obstacle_to(nearest, product)
+  unit_price = if obstacle is none {
+    in_euros(nearest)
+  } else {
+    round_back(@to_the_cent, increment, product.price)
+  }
+
+  Quote { ..self, obstacle, unit_price }
+}
+
+fn Quote.obstacle_to(self, cents: i128, product: Product) -> Obstacle? {
+  if cents == product.price.units { return none }
+
+  limits = product.limits
+  if limits.threshold is not none and @change.after_threshold == 0 { return :threshold }
+  if cents > product.price.units {
+    if @lines.all(line => line.change.counted <= 0) { return :no_index_rose }
+    if limits.max_rise is some(rise) and cents > adjusted(product.price, rise) { return :cap }
+  } else {
+    if @lines.all(line => line.change.counted >= 0) { return :no_index_fell }
+    if limits.max_fall is some(fall) and cents < adjusted(product.price, -fall) { return :cap }
+  }
+
+  none
 }
 
 fn line_for(share: Share, tables: Tables, base: [YearMonth], current: [YearMonth]) -> Line {
@@ -174,13 +218,14 @@ fn total_change(product: Product, lines: [Line]) -> Change {
   Percent.units(Int(round_millionths(weighted_total(product, lines)) - one))
 }
 
-fn adjusted(price: Price, change: Change) -> Price {
-  claim if succeeds {
-    is_rounding(result.units, price.units * (one + change.units), one)
-  }
+// The result is in cents, since it may be too large for Euros.
+fn adjusted(price: Price, change: Change) -> i128 {
+  claim is_rounding(result, price.units * (one + change.units), one)
 
-  Euros.units(Int.of(round_millionths(factor(change) * price.units)) else fail Refusal.too_large)
+  round_millionths(factor(change) * price.units)
 }
+
+fn in_euros(cents: i128) -> Euros { Euros.units(Int.of(cents) else fail Refusal.too_large) }
 
 fn round_millionths(millionths: i128) -> i128 {
   require millionths >= 0

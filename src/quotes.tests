@@ -1,5 +1,8 @@
 import ./limits { Limits, Threshold }
-import ./samples { contract_for, date, market, rows, signal_head, tables_with, wages }
+import ./samples {
+  contract_for, date, market, novembers, reviewed_head, rounded_contract, rows, signal_head,
+  tables_with, wages,
+}
 
 fn february_price(product: Product, tables: Tables) -> Price {
   quote(contract_for(product), tables, product, date("2024-02-15")).unit_price
@@ -70,4 +73,80 @@ test "not even a fixed price applies before the contract" {
 test "a price that outgrows its type is refused" {
   product = Product { ..signal_head(), price: Euros.units(Int.max_value()) }
   expect february_price(product, market("100 101", "100 100")) fails Refusal.too_large
+}
+
+// The price to the cent, the rounded price, and what kept that from the nearest multiple.
+fn rounded(product: Product, november: Str, round_to: Increment? = 1) -> (Price, Price, Obstacle?) {
+  published = tables_with([novembers(november)])
+  found = quote(rounded_contract(round_to, [product]), published, product, date("2025-01-15"))
+  (found.to_the_cent, found.unit_price, found.obstacle)
+}
+
+fn head_at(price: Price, limits: Limits = Limits {}) -> Product {
+  Product { ..reviewed_head(), price, limits }
+}
+
+test "the price is rounded to the nearest multiple of round_to" {
+  expect rounded(head_at(1000), "104.33", none) == (1034.64, 1034.64, none)
+  expect rounded(head_at(1000), "104.33", 0.01) == (1034.64, 1034.64, none)
+  expect rounded(head_at(1000), "104.33", 0.05) == (1034.64, 1034.65, none)
+  expect rounded(head_at(1000), "104.33", 0.10) == (1034.64, 1034.60, none)
+  expect rounded(head_at(1000), "104.33", 1) == (1034.64, 1035, none)
+  expect rounded(head_at(1000), "104.33", 10) == (1034.64, 1030, none)
+}
+
+test "it's rounded to the cent first, and a half goes up both times" {
+  expect rounded(head_at(1000), "105.0619") == (1040.50, 1041, none)
+  expect rounded(head_at(1000), "105.06") == (1040.48, 1040, none)
+  expect rounded(head_at(1000), "95.5625") == (964.50, 965, none)
+}
+
+test "unchanged indexes return the original price, though it isn't round" {
+  expect rounded(head_at(1234.50), "100") == (1234.50, 1234.50, :no_index_rose)
+  expect rounded(head_at(1234.49), "100") == (1234.49, 1234.49, :no_index_fell)
+
+  fixed = Product { id: "pole", price: 80.50, fixed_percent: 100, shares: [] }
+  expect rounded(fixed, "110") == (80.50, 80.50, :no_index_rose)
+}
+
+test "rounding doesn't move a price within its threshold, or within its index's" {
+  limits = Limits { threshold: Threshold { percent: 2, counts: :whole } }
+  expect rounded(head_at(1234.50, limits), "102.5") == (1234.50, 1234.50, :threshold)
+  expect rounded(head_at(1234.50, limits), "102.6") == (1260.18, 1260, none)
+
+  var product = head_at(1234.50)
+  product.shares[0].limits = limits
+  expect rounded(product, "102") == (1234.50, 1234.50, :no_index_rose)
+}
+
+test "rounding doesn't take a price past its cap, whether or not the cap was reached" {
+  product = head_at(1010, Limits { max_rise: 5.04, max_fall: 6 })
+  expect rounded(product, "120") == (1060.90, 1060, :cap)
+  expect rounded(product, "106.25") == (1060.50, 1060, :cap)
+  expect rounded(product, "80") == (949.40, 950, :cap)
+  expect rounded(head_at(10.20, Limits { max_rise: 5 }), "120") == (10.71, 10.20, :cap)
+}
+
+test "it may take it up to the cap, to the nearest cent" {
+  expect rounded(head_at(10.05, Limits { max_rise: 10 }), "112.4", 0.02) == (11.05, 11.06, none)
+}
+
+test "a share's cap limits its index, and not the rounding" {
+  var product = head_at(1010)
+  product.shares[0].limits = Limits { max_rise: 10 }
+  expect rounded(product, "120") == (1090.80, 1091, none)
+}
+
+test "rounding doesn't move a price against all of its indexes" {
+  expect rounded(head_at(1234.60), "99.995") == (1234.55, 1234.60, :no_index_rose)
+  expect rounded(head_at(1234.40), "100.005") == (1234.45, 1234.40, :no_index_fell)
+  expect rounded(head_at(1234.60), "100.005") == (1234.65, 1235, none)
+}
+
+test "a price that rounding would make too large is refused" {
+  most = Euros.units(Int.max_value())
+  expect rounded(head_at(most), "100", 0.10) == (most, most, :no_index_rose)
+
+  increment = Euros.units(Int.max_value() / 2 + 1)
+  expect rounded(head_at(increment), "200", increment) fails Refusal.too_large
 }

@@ -1,6 +1,7 @@
 // Helpers that several modules' tests share.
 import time { Date, YearMonth }
 import ./contracts { Contract, Product, Share }
+import ./rounding { Increment }
 import ./schedules { Schedule }
 import ./steps { ReviewLimits }
 import ./tables { Series, Tables }
@@ -70,6 +71,11 @@ pub fn yearly_contract(products: [Product]) -> Contract {
     reviews: Schedule { first_month: month("2025-01"), every_months: 12 },
     products,
   }
+}
+
+// The same contract with no reviews, so a date in January is priced by the November before.
+pub fn rounded_contract(round_to: Increment?, products: [Product]) -> Contract {
+  Contract { ..yearly_contract(products), reviews: none, round_to }
 }
 
 // The CSV rows of wages for that contract: 100 in its base month, and each November from 2024 on.
