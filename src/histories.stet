@@ -29,7 +29,8 @@ pub spec fn are_reviews(
     schedule.month(number) == review.month
       and quote(contract, tables, product, schedule.day(number)) returns _
       and review.formula == quote(contract, tables, product, schedule.day(number))
-      and review.step == limits.step(product.price, before, review.formula.unit_price)
+      and review.step
+        == limits.step(product.price, before, review.formula.unit_price, contract.round_to)
   }
 }
 
@@ -121,7 +122,8 @@ pub fn history_until(contract: Contract, tables: Tables, product: Product, date:
     }
 
     formula = quote(contract, tables, product, month.first_day())
-    step = limits.step(product.price, price_after(reviews, product), formula.unit_price)
+    before = price_after(reviews, product)
+    step = limits.step(product.price, before, formula.unit_price, contract.round_to)
     reviews.push(Review { month, formula, step })
   }
 

@@ -1,9 +1,11 @@
 import ./limits { Limits }
 import ./refusals { Refusal }
+import ./rounding { Increment }
 import ./samples { date, month, novembers, reviewed_head, tables_with, wages, yearly_contract }
 
-fn history(product: Product, rows: Str, on: Str) -> History {
-  history_until(yearly_contract([product]), tables_with([rows]), product, date(on))
+fn history(product: Product, rows: Str, on: Str, round_to: Increment? = none) -> History {
+  contract = Contract { ..yearly_contract([product]), round_to }
+  history_until(contract, tables_with([rows]), product, date(on))
     else panic("the contract has reviews")
 }
 
@@ -65,4 +67,26 @@ test "a corrected value corrects its review's price, and those that count from i
   head = reviewed_head(ReviewLimits { max_rise: 3 })
   expect history(head, novembers("102.5 110"), "2026-06-10").prices() == [1020, 1050.60]
   expect history(head, novembers("101.25 110"), "2026-06-10").prices() == [1010, 1040.30]
+}
+
+test "a threshold is compared with the rounded formula price" {
+  head = reviewed_head(ReviewLimits { threshold_percent: 2 })
+  past = history(head, novembers("102.55 102.57"), "2026-06-10", round_to: 1)
+  expect past.reviews.map(review => review.formula.to_the_cent) == [1020.40, 1020.56]
+  expect past.formula_prices() == [1020, 1021]
+  expect past.prices() == [1000, 1021]
+}
+
+test "a cap's amount stays in cents, and the next review counts from the rounded price" {
+  head = Product { ..reviewed_head(ReviewLimits { max_rise: 3 }), price: 1010 }
+  past = history(head, novembers("110 110 110"), "2027-06-10", round_to: 1)
+  expect past.formula_prices() == [1091, 1091, 1091]
+  expect past.reviews.map(review => review.step.amounts.max_rise) == [3030, 3120, 3213]
+  expect past.reviews.map(review => review.step.to_the_cent) == [1040.30, 1071.20, 1091]
+  expect past.prices() == [1040, 1071, 1091]
+}
+
+test "a round price never moves under a cap that comes to less than round_to" {
+  head = Product { ..reviewed_head(ReviewLimits { max_rise: each(3, 9) }), price: 10 }
+  expect history(head, novembers("150 150"), "2026-06-10", round_to: 1).prices() == [10, 10]
 }

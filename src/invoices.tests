@@ -83,6 +83,14 @@ test "a late supplier gets the lower of the two prices in force" {
   expect reviewed(ReviewLimits { max_fall: 1 }, "110 105", late).total == 25_660.80
 }
 
+test "a late delivery's total is its rounded unit price times the quantity" {
+  contract = Contract { ..yearly_contract([reviewed_head()]), round_to: 1 }
+  published = tables_with([novembers("104.3 105.1")])
+  late = Delivery { ..heads("2025-12-20", "2026-01-08"), quantity: 24 }
+  expect invoice(contract, published, late).total == 24_816
+  expect invoice(contract, published, Delivery { ..late, is_delay_excused: true }).total == 24_984
+}
+
 test "an invoice has one history, and the review that each date falls under" {
   bill = reviewed(ReviewLimits {}, "110 105 120", heads("2025-12-20", "2026-01-08"))
   history = bill.history else panic("the contract has reviews")

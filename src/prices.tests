@@ -14,6 +14,12 @@ test "until the first review it's the original price, which needs no index value
   expect price.unit_price == 1000 and price.basis is :original
 }
 
+test "that price isn't rounded" {
+  head = Product { ..reviewed_head(), price: 1234.50 }
+  contract = Contract { ..yearly_contract([head]), round_to: 1 }
+  expect price_in_force(contract, tables_with([]), head, date("2024-12-31")).unit_price == 1234.50
+}
+
 test "a date before the base month is refused all the same" {
   expect head_on("2023-12-31", novembers("105")) fails Refusal.before_contract(_, _)
 }

@@ -3,7 +3,7 @@ import json { Json }
 import ./amounts { Euros, Portion, Price, hundred_percent }
 import ./fractions { is_rounding }
 import ./limits { Margin }
-import ./rounding { is_between }
+import ./rounding { Increment, is_between, round_back }
 
 // Each is a percentage of the price that's in force before the review.
 pub data ReviewLimits {
@@ -28,6 +28,7 @@ pub data Step {
   formula: Price,
   amounts: LimitAmounts,
   outcome: Outcome,
+  to_the_cent: Price,  // This differs from `after` only if a capped price was rounded.
   after: Price,
 }
 
@@ -58,7 +59,13 @@ pub spec fn is_on_formulas_side(price: Price, formula: Price, original: Price) -
   (price <= original or formula > original) and (price >= original or formula < original)
 }
 
-pub fn ReviewLimits.step(self, original: Price, before: Price, formula: Price) -> Step {
+pub fn ReviewLimits.step(
+  self,
+  original: Price,
+  before: Price,
+  formula: Price,
+  round_to: Increment?,
+) -> Step {
   claim never panics
   claim result.before == before and result.formula == formula
   claim result.amounts.are_for(self, before)
@@ -102,12 +109,32 @@ pub fn ReviewLimits.step(self, original: Price, before: Price, formula: Price) -
     max_fall: @max_fall.map(percent => amount_of(percent, before)),
   }
 
-  (after, outcome) = amounts.move(before, formula)
-  if (after > original and formula <= original) or (after < original and formula >= original) {
-    return Step { before, formula, amounts, outcome: :back_to_original, after: original }
+  (reached, outcome) = amounts.move(before, formula)
+  if (reached > original and formula <= original) or (reached < original and formula >= original) {
+    return Step {
+      before,
+      formula,
+      amounts,
+      outcome: :back_to_original,
+      to_the_cent: original,
+      after: original,
+    }
   }
 
-  Step { before, formula, amounts, outcome, after }
+  var after = reached
+  if outcome is :capped and round_to is some(increment) {
+    // A multiple that's further on would break the cap, even if it's the nearest. And a price that
+    // has crossed the original mustn't be rounded back across it.
+    start = if before < original <= reached or reached <= original < before {
+      original
+    } else {
+      before
+    }
+
+    after = round_back(reached, increment, start)
+  }
+
+  Step { before, formula, amounts, outcome, to_the_cent: reached, after }
 }
 
 fn amount_of(percent: Margin, price: Price) -> Cents {

@@ -48,7 +48,7 @@ pub proof fn a_review_takes_one_step(
   claim if price_in_force(contract, tables, product, then) returns before {
     if price_in_force(contract, tables, product, now) returns after {
       formula = quote(contract, tables, product, now.year_month().first_day()).unit_price
-      step = limits.step(product.price, before.unit_price, formula)
+      step = limits.step(product.price, before.unit_price, formula, contract.round_to)
       after.basis == :review(now.year_month())
         and after.unit_price == step.after
         and is_between(after.unit_price, before.unit_price, formula)
