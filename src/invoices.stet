@@ -8,6 +8,7 @@ import ./coverage { as_of, has_ordinary_past, has_unchanged_indexes, is_covered,
 import ./histories { History, history_until }
 import ./prices { PriceInForce, price_from, price_in_force }
 import ./refusals { Refusal }
+import ./rounding { Increment }
 import ./tables { Points, Row, Series, Tables }
 
 pub type Quantity = Int where it >= 1
@@ -25,6 +26,7 @@ pub type Invoice {
   pub readonly contract_name: Name,
   pub readonly base_month: YearMonth,
   pub readonly lag_months: Lag,
+  pub readonly round_to: Increment?,
   pub readonly product: Product,
   pub readonly delivery: Delivery,
   pub readonly history: History?,  // The reviews up to the delivery, if the contract has any.
@@ -91,6 +93,7 @@ pub fn invoice(contract: Contract, tables: Tables, delivery: Delivery) -> Invoic
     result.contract_name == contract.name
       and result.base_month == contract.base_month
       and result.lag_months == contract.lag_months
+      and result.round_to == contract.round_to
   }
 
   claim if succeeds {
@@ -146,6 +149,7 @@ pub fn invoice(contract: Contract, tables: Tables, delivery: Delivery) -> Invoic
     contract_name: contract.name,
     base_month: contract.base_month,
     lag_months: contract.lag_months,
+    round_to: contract.round_to,
     product,
     delivery,
     history,

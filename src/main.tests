@@ -259,3 +259,16 @@ test "a bad round_to exits with 2" with scenarios {
     }
   })
 }
+
+test "the second demo in whole euros" with scenarios {
+  with_demo(() => {
+    write_file("c.json", with_round_to(reviewed_contract, "1"))
+    write_file("i.csv", reviewed_indexes)
+    expect price("--price-list 2027-01-08") == CommandResult {
+      stdout: "product;original_price;price\nsignal-head;1250,00;1383,00\npole;640,00;690,00\n",
+    }
+
+    expect price("signal-head 2027-01-08 --quantity 24").stdout
+      .contains("Invoice: 24 × EUR 1383.00 = EUR 33192.00\n")
+  })
+}

@@ -11,7 +11,7 @@ import ./limits { LimitedChange, Limits }
 import ./linking { Link, Reading }
 import ./movements { Average }
 import ./prices { PriceInForce }
-import ./quotes { Line, Quote, factor }
+import ./quotes { Line, Obstacle, Quote, factor }
 import ./steps { Outcome, ReviewLimits }
 import ./tables { Points }
 
@@ -20,19 +20,17 @@ const rounding_note = """
   to 6 places and prices to the cent, with a half going up. Prices are before VAT.
   """
 
-const review_note = """
-  A limit's amount is its percentage of the price before, rounded like a price. The price
-  stands if the formula price differs by no more than the threshold, and otherwise moves
-  to it, but by at most the cap. It returns to the original price if that would leave it
-  above the original while the formula price isn't, or below while the formula price isn't.
+const capped_note = """
+  A price that's held by the cap is rounded back toward the price before, so that it keeps
+  to the cap. It stops at that price or at the original, if no multiple comes first.
   """
 
 pub fn statement(invoice: Invoice) -> Text {
   var sections: List<Text> = [heading(invoice)]
-  if invoice.history is some(history) { sections += review_sections(invoice.product, history) }
-  sections += date_sections("delivery date", invoice.product, invoice.as_delivered)
+  if invoice.history is some(history) { sections += review_sections(invoice, history) }
+  sections += date_sections("delivery date", invoice, invoice.as_delivered)
   if invoice.as_due is some(as_due) {
-    sections += date_sections("due date", invoice.product, as_due)
+    sections += date_sections("due date", invoice, as_due)
     sections.push("The supplier was late, so the lower of the two prices applies.\n")
   }
 
@@ -70,44 +68,60 @@ fn heading(invoice: Invoice) -> Text {
     ])
   }
 
+  if invoice.round_to is some(increment) { rows.push(["Round to", "EUR {increment}"]) }
   format_table(rows, [])
 }
 
-fn review_sections(product: Product, history: History) -> List<Text> {
+fn review_sections(invoice: Invoice, history: History) -> List<Text> {
   if history.reviews.is_empty() { return [] }
 
   var sections = List<Text>()
   for review in history.reviews {
     sections.push("Formula price at the review of {review.month}\n")
-    sections += quote_sections("Formula price", product, review.formula)
+    sections += quote_sections("Formula price", invoice, review.formula)
   }
 
-  sections.push(history_section(product, history))
-  if product.review_limits is not none { sections.push("{review_note}\n") }
+  rounds_a_step =
+    invoice.round_to is not none and history.reviews.any(review => review.step.outcome is :capped)
+  sections.push(history_section(invoice.product, history, rounds_a_step))
+  if invoice.product.review_limits is not none { sections.push("{review_note(invoice)}\n") }
+  if rounds_a_step { sections.push("{capped_note}\n") }
   sections
 }
 
-fn history_section(product: Product, history: History) -> Text {
+fn review_note(invoice: Invoice) -> Text {
+  precision = if invoice.round_to is none { "like a price" } else { "to the cent" }
+  """
+    A limit's amount is its percentage of the price before, rounded {precision}. The price
+    stands if the formula price differs by no more than the threshold, and otherwise moves
+    to it, but by at most the cap. It returns to the original price if that would leave it
+    above the original while the formula price isn't, or below while the formula price isn't.
+    """
+}
+
+fn history_section(product: Product, history: History, rounds_a_step: Bool) -> Text {
   limits = product.review_limits else ReviewLimits {}
-  var headings: List<Text> = ["Review", "Before", "Formula", "After", "Step"]
+  var headings: List<Text> = ["Review", "Before", "Formula"]
+  if rounds_a_step { headings.push("At the cap") }
+  headings += ["After", "Step"]
   if limits.threshold_percent is some(limit) { headings.push("Threshold {percent(limit)}") }
   if limits.max_rise is some(limit) { headings.push("Cap {percent(limit)} up") }
   if limits.max_fall is some(limit) { headings.push("Cap {percent(limit)} down") }
 
-  rows = [headings] + history.reviews.map(history_row)
-  "History of the price, in EUR\n\n"
-    + indented(2, rows, [:left, :right, :right, :right, :left, :right, :right, :right])
+  rows = [headings] + history.reviews.map(review => history_row(review, rounds_a_step))
+  alignments =
+    headings.map(title => if title is "Review" | "Step" { Align.left } else { Align.right })
+  "History of the price, in EUR\n\n" + indented(2, rows, alignments)
 }
 
-fn history_row(review: Review) -> List<Text> {
+fn history_row(review: Review, rounds_a_step: Bool) -> List<Text> {
   step = review.step
-  var row: List<Text> = [
-    "{review.month}",
-    "{step.before}",
-    "{step.formula}",
-    "{step.after}",
-    outcome_text(step.outcome),
-  ]
+  var row: List<Text> = ["{review.month}", "{step.before}", "{step.formula}"]
+  if rounds_a_step {
+    row.push(if step.outcome is :capped { "{step.to_the_cent}" } else { "" })
+  }
+
+  row += ["{step.after}", outcome_text(step.outcome)]
   for amount in [step.amounts.threshold, step.amounts.max_rise, step.amounts.max_fall] {
     if amount is some(cents) { row.push(with_places("{cents}", 2)) }
   }
@@ -122,10 +136,10 @@ table outcome_text(outcome: Outcome) -> Str {
   :back_to_original => "back to the original"
 }
 
-fn date_sections(occasion: Str, product: Product, price: PriceInForce) -> List<Text> {
+fn date_sections(occasion: Str, invoice: Invoice, price: PriceInForce) -> List<Text> {
   title: List<Text> = ["Price on the {occasion}, {price.date}\n"]
   title + match price.basis {
-    :formula(quote) => quote_sections("Unit price", product, quote)
+    :formula(quote) => quote_sections("Unit price", invoice, quote)
     :original => [
       "  Unit price  EUR {price.unit_price}, the original price until the first review\n",
     ]
@@ -133,10 +147,10 @@ fn date_sections(occasion: Str, product: Product, price: PriceInForce) -> List<T
   }
 }
 
-fn quote_sections(label: Str, product: Product, quote: Quote) -> List<Text> {
+fn quote_sections(label: Str, invoice: Invoice, quote: Quote) -> List<Text> {
   var sections = quote.lines.map(index_section)
-  sections.push(shares_section(product, quote.lines))
-  sections.push(price_section(label, product, quote))
+  sections.push(shares_section(invoice.product, quote.lines))
+  sections.push(price_section(label, invoice, quote))
   sections
 }
 
@@ -225,13 +239,26 @@ fn shares_section(product: Product, lines: [Line]) -> Text {
   indented(2, rows, [:left, :right])
 }
 
-fn price_section(label: Str, product: Product, quote: Quote) -> Text {
+fn price_section(label: Str, invoice: Invoice, quote: Quote) -> Text {
+  product = invoice.product
   var rows = change_rows("weighted total", product.limits, quote.change)
-  rows.push([
-    label,
-    "EUR {product.price} × {factor_text(quote.change.counted)} = EUR {quote.unit_price}",
-  ])
+  formula = "EUR {product.price} × {factor_text(quote.change.counted)} = EUR {quote.to_the_cent}"
+  if invoice.round_to is some(increment) {
+    reason = quote.obstacle.map(obstacle_text) else "the nearest multiple of EUR {increment}"
+    rows.push(["To the cent", formula])
+    rows.push([label, "EUR {quote.unit_price}, {reason}"])
+  } else {
+    rows.push([label, formula])
+  }
+
   indented(2, rows)
+}
+
+table obstacle_text(obstacle: Obstacle) -> Text {
+  :threshold     => "not rounded, since the threshold isn't exceeded"
+  :cap           => "rounded toward the original price, to keep to the cap"
+  :no_index_rose => "not rounded up past the original price, since no share rose"
+  :no_index_fell => "not rounded down past the original price, since no share fell"
 }
 
 fn indented(spaces: Size, rows: [List<Text>], alignments: [Align] = []) -> Text {

@@ -1,9 +1,10 @@
 import ./contracts { Contract, Share }
 import ./invoices { Delivery }
 import ./samples {
-  contract_for, date, market, month, novembers, reviewed_head, rows, signal_head, tables_with,
-  wages, yearly_contract,
+  contract_for, date, market, month, novembers, reviewed_head, rounded_contract, rows, signal_head,
+  tables_with, wages, yearly_contract,
 }
+import ./rounding { Increment }
 import ./schedules { Schedule }
 import ./tables { Row, Tables }
 
@@ -81,6 +82,51 @@ test "a schedule whose next review never comes still gives a price" {
   expect text.contains("Invoice: 1 × EUR 1040.00")
 }
 
+fn in_whole_euros(product: Product, november: Str) -> Text {
+  written(
+    rounded_contract(1, [product]),
+    tables_with([novembers(november)]),
+    one_head("2025-01-15"),
+  )
+}
+
+test "the calculation gives round_to, and the price before and after rounding" {
+  delivery = Delivery { ..one_head("2025-01-15"), quantity: 24 }
+  published = tables_with([novembers("104.33")])
+  text = written(rounded_contract(1, [reviewed_head()]), published, delivery)
+  expect text.contains("\nRound to    EUR 1.00\n")
+  expect text.replace("\n  ", "\n").contains("""
+    To the cent  EUR 1000.00 × 1.034640 = EUR 1034.64
+    Unit price   EUR 1035.00, the nearest multiple of EUR 1.00
+
+    Invoice: 24 × EUR 1035.00 = EUR 24840.00
+    """)
+}
+
+test "it says why a price isn't the nearest multiple" {
+  head = Product { ..reviewed_head(), price: 1234.50, limits: Limits { max_rise: 3 } }
+  expect in_whole_euros(head, "110")
+    .contains("EUR 1271.00, rounded toward the original price, to keep to the cap\n")
+  expect in_whole_euros(head, "100")
+    .contains("EUR 1234.50, not rounded up past the original price, since no share rose\n")
+}
+
+test "the history gives a capped price before and after rounding" {
+  head = Product { ..reviewed_head(ReviewLimits { max_rise: 3 }), price: 1010 }
+  contract = Contract { ..yearly_contract([head]), round_to: 1 }
+  text = written(contract, tables_with([novembers("110 110 110")]), one_head("2027-06-10"))
+  expect text.count("= EUR 1090.80\n  Formula price  EUR 1091.00, the nearest multiple") == 3
+  expect text.replace("\n  ", "\n").contains("""
+    Review    Before  Formula  At the cap    After  Step                  Cap 3% up
+    2025-01  1010.00  1091.00     1040.30  1040.00  held by the cap           30.30
+    2026-01  1040.00  1091.00     1071.20  1071.00  held by the cap           31.20
+    2027-01  1071.00  1091.00              1091.00  to the formula price      32.13
+
+    A limit's amount is its percentage of the price before, rounded to the cent.
+    """)
+  expect text.contains(capped_note)
+}
+
 test "an average shows each month with its own links" {
   contract = Contract { ..contract_for(signal_head()), average_months: 2 }
   tables = tables_with([
@@ -129,8 +175,9 @@ test "any figures give a statement or a refusal, and never a panic" (
   values: [tables.IndexValue; 4],
   price: amounts.Price,
   limits: Limits,
+  round_to: Increment?,
 ) {
-  contract = contract_for(Product { ..signal_head(), price, limits })
+  contract = Contract { ..contract_for(Product { ..signal_head(), price, limits }), round_to }
   published = tables_with([
     wages(2015, "2024-01", "{values[0]} {values[1]}"),
     wages(2020, "2024-02", "{values[2]} {values[3]}"),
@@ -144,8 +191,10 @@ test "so do any figures under reviews" (
   values: [tables.IndexValue; 3],
   price: amounts.Price,
   review_limits: ReviewLimits,
+  round_to: Increment?,
 ) {
-  contract = yearly_contract([Product { ..reviewed_head(review_limits), price }])
+  head = Product { ..reviewed_head(review_limits), price }
+  contract = Contract { ..yearly_contract([head]), round_to }
   published = tables_with([novembers("{values[0]} {values[1]} {values[2]}")])
   text = written(contract, published, one_head("2027-01-01")) catch :too_large { return }
   expect text.contains("Invoice: 1 × EUR ")
