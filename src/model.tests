@@ -21,6 +21,7 @@ type WholePercent = Int where 0 <= it <= 12
 type Level = Int where 900 <= it <= 1200
 type Scale = Int where 1 <= it <= 2000
 type ShareUnits = Int where 0 <= it <= 333_333
+type RoundTo = Int where 1 <= it <= 1000
 type Day = Int where 1 <= it <= 28
 
 data Terms {
@@ -40,6 +41,7 @@ data Case {
   terms: Terms,
   lag: Few?,
   average: Few,
+  round_to: RoundTo?,
   quantity: Few,
   due: (DeliveryMonth, Day),
   delivered: (DeliveryMonth, Day),
@@ -67,6 +69,11 @@ test "so is the price list" (case: Case, reviews: Reviews?) {
   expect list.map(entry => entry.price.units) == [model_in_force(case, reviews, case.delivered.0)]
 }
 
+test "a round_to of 0.01 gives the same prices as none" (case: Case, reviews: Reviews?) {
+  expect library_total(Case { ..case, round_to: 1 }, reviews)
+    == library_total(Case { ..case, round_to: none }, reviews)
+}
+
 // The model counts changes in millionths.
 const million = 1_000_000
 
@@ -84,26 +91,54 @@ fn model_limits(terms: Terms, measured: Int) -> Int {
   size * measured.sign()
 }
 
+// It's the nearest multiple if that's allowed. Otherwise it's the closest price that is, of the
+// multiples and the original.
+fn model_rounding(case: Case, price: Int, is_allowed: fn(Int) -> Bool) -> Int {
+  unit = case.round_to else return price
+  multiple = nearest(price, unit) * unit
+  if is_allowed(multiple) { return multiple }
+
+  others = [multiple - unit, multiple + unit, Int(case.cents)].filter(other => is_allowed(other))
+  others.min_by(other => (other - price).abs()) else panic("standing still is always allowed")
+}
+
 fn model_price(case: Case, month: Int) -> Int {
   last = max(month - (case.lag else 0), base_month)
-  var weighted = 0
+  var weighted = 0, directions = List<Int>()
   for tie in case.ties {
     then = tie.months[..=base_month].last_items(case.average).sum(each => each.level)
     now = tie.months[..=last].last_items(case.average).sum(each => each.level)
-    weighted += tie.share * model_limits(tie.terms, nearest((now - then) * million, then))
+    counted = model_limits(tie.terms, nearest((now - then) * million, then))
+    weighted += tie.share * counted
+    directions.push(counted.sign())
   }
 
-  change = model_limits(case.terms, nearest(weighted, million))
-  case.cents + nearest(change * case.cents, million)
+  original = Int(case.cents)
+  measured = nearest(weighted, million)
+  change = model_limits(case.terms, measured)
+  model_rounding(case, original + nearest(change * original, million), price => {
+    moved = price - original
+    if moved == 0 { return true }
+    directions.has(moved.sign())
+      and not (case.terms.threshold is some(percent) and measured.abs() <= percent * 10_000)
+      and not (case.terms.max_rise is some(rise) and moved > nearest(rise * original, 100))
+      and not (case.terms.max_fall is some(fall) and moved < nearest(-fall * original, 100))
+  })
 }
 
-fn model_review(reviews: Reviews, original: Int, price: Int, formula: Int) -> Int {
+fn model_review(case: Case, reviews: Reviews, price: Int, formula: Int) -> Int {
+  original = Int(case.cents)
   var size = (formula - price).abs()
   if reviews.threshold is some(percent) and size <= nearest(percent * price, 100) { size = 0 }
   cap = if formula > price { reviews.max_rise } else { reviews.max_fall }
   if cap is some(percent) { size = min(size, nearest(percent * price, 100)) }
 
-  moved = price + size * (formula - price).sign()
+  direction = (formula - price).sign()
+  var moved = price + size * direction
+  if moved != formula {
+    moved = model_rounding(case, moved, other => 0 <= (other - price) * direction <= size)
+  }
+
   if (moved - original).sign() == (formula - original).sign() { moved } else { original }
 }
 
@@ -112,7 +147,7 @@ fn model_in_force(case: Case, terms: Reviews?, month: Int) -> Int {
   var price = Int(case.cents)
   for passed in reviews.first..=month {
     if (passed - reviews.first) % reviews.interval == 0 {
-      price = model_review(reviews, case.cents, price, model_price(case, passed))
+      price = model_review(case, reviews, price, model_price(case, passed))
     }
   }
 
@@ -166,6 +201,7 @@ fn contract_of(case: Case, reviews: Reviews?) -> Contract {
     lag_months: case.lag else 0,
     average_months: case.average,
     reviews: reviews.map(schedule_of),
+    round_to: case.round_to.map(cents => Euros.units(cents)),
     products: [product],
   }
 }

@@ -39,6 +39,21 @@ def rounded(value, places):
     return Fraction(math.floor(value * 10**places + Fraction(1, 2)), 10**places)
 
 
+def nearest_multiple(price, unit):
+    return rounded(price / unit, 0) * unit
+
+
+def rounded_within(price, unit, original, is_allowed):
+    """The nearest multiple if it's allowed, or else the closest other one that is, or the original."""
+    nearest = nearest_multiple(price, unit)
+    if is_allowed(nearest):
+        return nearest
+    others = filter(is_allowed, [nearest - unit, nearest + unit, original])
+    closest = min(others, key=lambda other: abs(other - price))
+    assert abs(closest - price) < unit
+    return closest
+
+
 def exact(number):
     return Fraction(str(number))
 
@@ -93,6 +108,13 @@ def with_reviews(rng, contract):
     first_month = month_text(BASE_MONTH + rng.randint(1, 24))
     reviews = {"first_month": first_month, "every_months": rng.choice([5, 12, 18])}
     return {**contract, "reviews": reviews, "products": [{**product, "review_limits": limits}]}
+
+
+def with_rounding(rng, contract):
+    """The price is low, so that the nearest multiple often breaks a rule."""
+    [product] = contract["products"]
+    product = {**product, "price": rng.randint(1, 30_000) / 100}
+    return {**contract, "round_to": rng.choice([0.01, 0.05, 0.1, 1, 1, 10, 10]), "products": [product]}
 
 
 def figures(pattern, text):
@@ -197,12 +219,38 @@ def audit_change(section, ratio, limits):
     return 1 + change / 100
 
 
+def audit_rounding(section, label, price, factors, contract):
+    """Returns the rounded formula price."""
+    [product] = contract["products"]
+    original, limits, unit = exact(product["price"]), product["limits"], exact(contract["round_to"])
+    [change] = figures("Change +#%", section)
+
+    def at_cap(name, sign):
+        return rounded(original * (1 + sign * exact(limits[name]) / 100), 2) if name in limits else sign * math.inf
+
+    def objection(other):
+        if other != original and "threshold" in limits and abs(change) <= exact(limits["threshold"]["percent"]):
+            return "not rounded, since the threshold isn't exceeded"
+        if other > original and max(factors) <= 1:
+            return "not rounded up past the original price, since no share rose"
+        if other < original and min(factors) >= 1:
+            return "not rounded down past the original price, since no share fell"
+        if not at_cap("max_fall", -1) <= other <= at_cap("max_rise", 1):
+            return "rounded toward the original price, to keep to the cap"
+        return None
+
+    reason = objection(nearest_multiple(price, unit)) or f"the nearest multiple of EUR {float(unit):.2f}"
+    after = rounded_within(price, unit, original, lambda other: not objection(other))
+    assert figures(f"{label} +EUR #, {reason}$", section) == [after]
+    return after
+
+
 def audit_quote(text, month, contract, tables, spans, label="Unit price"):
     """Returns the unit price."""
     [product] = contract["products"]
     *index_sections, shares_section, price_section = text.split("\n\n")[1 : len(INDEXES) + 3]
     base_months, months = selected_months(contract, BASE_MONTH), selected_months(contract, month)
-    total = exact(product["fixed_percent"])
+    total, factors = exact(product["fixed_percent"]), []
     assert figures("fixed +#% +# +#%", shares_section) == [total, 1, total]
     for share, section in zip(product["shares"], index_sections):
         index, percent = share["index"], exact(share["percent"])
@@ -213,17 +261,22 @@ def audit_quote(text, month, contract, tables, spans, label="Unit price"):
         factor = audit_change(section, current / base, share["limits"])
         assert figures(index + " +#% +# +#%", shares_section) == [percent, factor, percent * factor]
         total += percent * factor
+        factors.append(factor)
 
     assert figures("Total +100% +#%", shares_section) == [total]
     factor = audit_change(price_section, total / 100, product["limits"])
     original = exact(product["price"])
     price = rounded(original * factor, 2)
+    if "round_to" in contract:
+        assert figures("To the cent +EUR # × # = EUR #", price_section) == [original, factor, price]
+        return audit_rounding(price_section, label, price, factors, contract)
     assert figures(label + " +EUR # × # = EUR #", price_section) == [original, factor, price]
     return price
 
 
-def audit_step(line, month, before, formula, product):
+def audit_step(line, month, before, formula, contract):
     """Returns the price after the review."""
+    [product] = contract["products"]
     original, limits = exact(product["price"]), product["review_limits"]
     amounts = {name: rounded(before * exact(limit) / 100, 2) for name, limit in limits.items()}
     cap = amounts.get("max_rise" if formula > before else "max_fall", math.inf)
@@ -234,8 +287,15 @@ def audit_step(line, month, before, formula, product):
         after, outcome = before + (cap if formula > before else -cap), "held by the cap"
     if after > original >= formula or after < original <= formula:
         after, outcome = original, "back to the original"
-    pattern = f"^  {month_text(month)} +# +# +# +{outcome}" + " +#" * len(amounts) + "$"
-    assert figures(pattern, line) == [before, formula, after, *amounts.values()]
+    prices = [before, formula, after]
+    if outcome == "held by the cap" and "round_to" in contract:
+        low, high = sorted([before, after])
+        after = rounded_within(after, exact(contract["round_to"]), original, lambda other: low <= other <= high)
+        if after > original >= formula or after < original <= formula:
+            after = original
+        prices.append(after)
+    pattern = f"^  {month_text(month)}" + " +#" * len(prices) + f" +{outcome}" + " +#" * len(amounts) + "$"
+    assert figures(pattern, line) == [*prices, *amounts.values()]
     return after
 
 
@@ -249,14 +309,15 @@ def audit_history(text, months, contract, tables, spans):
     if months:
         limits = product["review_limits"]
         columns = "".join(" +" + REVIEW_LIMITS[name] for name in limits)
-        pattern = f"Review +Before +Formula +After +Step{columns}$"
+        at_cap = " +At the cap" * ("round_to" in contract and any("by the cap" in line for line in lines))
+        pattern = f"Review +Before +Formula{at_cap} +After +Step{columns}$"
         assert figures(pattern, headings) == [exact(limit) for limit in limits.values()]
 
     price, prices = exact(product["price"]), {}
     for month, quote, line in zip(months, quotes, lines):
         assert quote.startswith(f"{month_text(month)}\n")
         formula = audit_quote(quote, month, contract, tables, spans, "Formula price")
-        price = prices[month] = audit_step(line, month, price, formula, product)
+        price = prices[month] = audit_step(line, month, price, formula, contract)
     return prices
 
 
@@ -298,6 +359,7 @@ def audit_statement(text, order, contract, tables, spans):
         "Due": date_text(order.due),
         "Delivered": date_text(order.delivered) + (delay if order.delivered > order.due else ""),
         **schedule,
+        **({"Round to": f"EUR {contract['round_to']:.2f}"} if "round_to" in contract else {}),
     }
 
     months, prices = priced_months(order), []
@@ -360,11 +422,13 @@ def audit(order, contract, tables):
     return not missing
 
 
-for seed in range(750):
+for seed in range(1150):
     rng = random.Random(seed)
     contract, tables = random_contract(rng), random_tables(rng)
-    if seed >= 500:
+    if 500 <= seed < 950:
         contract = with_reviews(rng, contract)
+    if seed >= 750:
+        contract = with_rounding(rng, contract)
     due, delivered = rng.randint(BASE_MONTH, LAST_MONTH), rng.randint(BASE_MONTH, LAST_MONTH)
     order = Order(due, delivered, quantity=rng.randint(1, 500), is_excused=rng.random() < 0.2)
     assert audit(order, contract, tables)
