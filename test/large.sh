@@ -41,3 +41,8 @@ grep -qxF 'Invoice: 1 × EUR 10018.00 = EUR 10018.00' out
 
 "$PROGRAM" reviewed.json indexes.csv --price-list 2099-12-31 > out
 [ "$(tail -n 1 out)" = 'all;10000,00;10019,00' ]
+
+# In multiples of 0.80, only that much of each 1.00 counts.
+sed 's/"products"/"round_to": 0.80, &/' reviewed.json > rounded.json
+"$PROGRAM" rounded.json indexes.csv --price-list 2099-12-31 > out
+[ "$(tail -n 1 out)" = 'all;10000,00;10015,20' ]

@@ -47,6 +47,28 @@ END
 stet run src/main.stet > printed
 { echo '1250.00 1300.00 1343.43 1383.34'; cat "$library/demo/reviews/price-list.csv"; } | diff - printed
 
+# With round_to, it can read each price before and after rounding.
+sed 's/"products"/"round_to": 1, &/' "$library/demo/contract.json" > src/contract.json
+cp "$library/demo/indexes.csv" src
+cat > src/main.stet <<'END'
+import signals/indexed_prices { Contract, Delivery, Tables, invoice }
+import time { Date }
+
+const contract_json: Str = embed "contract.json"
+const indexes_csv: Str = embed "indexes.csv"
+
+fn main() {
+  day = Date.read("2026-04-14") else panic("the test gave a bad date")
+  delivery = Delivery { product_id: "signal-head", quantity: 1, due: day, delivered: day }
+  bill = invoice(Contract.from_json(contract_json), Tables.from_csv(indexes_csv), delivery)
+  round_to = bill.round_to else panic("the contract has round_to")
+  :formula(quote) = bill.as_delivered.basis else panic("the demo has no reviews")
+  Console.print("{round_to} {quote.to_the_cent} {quote.unit_price}")
+}
+END
+
+[ "$(stet run src/main.stet)" = '1.00 1342.10 1342.00' ]
+
 # It can't print a calculation that the library didn't make: each of these fails to compile.
 expect_error() {
   cat > src/misuse.stet <<END
