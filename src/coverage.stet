@@ -2,7 +2,7 @@
 import time { Date }
 import ./amounts { Euros }
 import ./contracts { Contract, Product }
-import ./levels { has_levels, is_unchanged, moves_ordinarily }
+import ./levels { has_levels, is_unchanged, moves_ordinarily, ordinary_growth }
 import ./months { base_period, current_period, has_periods }
 import ./tables { Tables }
 
@@ -47,6 +47,12 @@ pub spec fn has_unchanged_indexes(
 
 // No real order comes near this, at its original price.
 pub const ordinary_order: Euros = 1_000_000_000_000
+
+// How many times its original a price can be, on ordinary indexes. Rounding a half up may double
+// it.
+pub spec fn ordinary_factor(contract: Contract) -> Int {
+  if contract.round_to is none { ordinary_growth } else { 2 * ordinary_growth }
+}
 
 pub spec fn has_ordinary_indexes(
   contract: Contract,

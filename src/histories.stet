@@ -2,9 +2,11 @@
 import time { Date, YearMonth }
 import ./amounts { Price, hundred_percent }
 import ./contracts { Contract, Product }
-import ./coverage { formula_days, has_ordinary_past, is_complete, is_covered, ordinary_order }
-import ./levels { ordinary_growth }
+import ./coverage {
+  formula_days, has_ordinary_past, is_complete, is_covered, ordinary_factor, ordinary_order,
+}
 import ./quotes { Quote, quote }
+import ./rounding { is_round }
 import ./schedules { Schedule }
 import ./steps { ReviewLimits, Step }
 import ./tables { Tables }
@@ -74,6 +76,13 @@ pub fn history_until(contract: Contract, tables: Tables, product: Product, date:
     every day in days { is_complete(contract, tables, product, day) }
   }
 
+  // Every price is round, or is the original.
+  claim if succeeds and result is some(history) {
+    every review in history.reviews {
+      is_round(review.step.after, contract.round_to) or review.step.after == product.price
+    }
+  }
+
   // What bounds every formula price bounds every price in force.
   claim if succeeds and result is some(history) {
     every review in history.reviews { is_within_caps(review.step.after, product) }
@@ -85,7 +94,7 @@ pub fn history_until(contract: Contract, tables: Tables, product: Product, date:
     succeeds
       and if result is some(history) {
         every review in history.reviews {
-          review.step.after.units <= ordinary_growth * product.price.units
+          review.step.after.units <= ordinary_factor(contract) * product.price.units
         }
       }
   }
@@ -103,12 +112,16 @@ pub fn history_until(contract: Contract, tables: Tables, product: Product, date:
       }
     }
 
+    invariant every review in reviews {
+      is_round(review.step.after, contract.round_to) or review.step.after == product.price
+    }
+
     invariant every review in reviews { is_within_caps(review.step.after, product) }
     invariant if is_covered(contract, tables, product, date)
         and has_ordinary_past(contract, tables, product, date)
         and product.price <= ordinary_order {
       every review in reviews {
-        review.step.after.units <= ordinary_growth * product.price.units
+        review.step.after.units <= ordinary_factor(contract) * product.price.units
       }
     }
 

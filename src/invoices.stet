@@ -4,7 +4,9 @@ part proofs/unchanged
 import time { Date, YearMonth }
 import ./amounts { Euros, Price }
 import ./contracts { Contract, Lag, Name, Product, Share }
-import ./coverage { as_of, has_ordinary_past, has_unchanged_indexes, is_covered, ordinary_order }
+import ./coverage {
+  as_of, has_ordinary_past, has_unchanged_indexes, is_covered, ordinary_factor, ordinary_order,
+}
 import ./histories { History, history_until }
 import ./prices { PriceInForce, price_from, price_in_force }
 import ./refusals { Refusal }
@@ -139,9 +141,9 @@ pub fn invoice(contract: Contract, tables: Tables, delivery: Delivery) -> Invoic
   if as_due is some(on_time) { unit_price = min(unit_price, on_time.unit_price) }
 
   // An ordinary order's total grows no more than its unit price does.
-  prove if unit_price.units <= levels.ordinary_growth * product.price.units {
+  prove if unit_price.units <= ordinary_factor(contract) * product.price.units {
     unit_price.units * delivery.quantity
-      <= levels.ordinary_growth * (product.price.units * delivery.quantity)
+      <= ordinary_factor(contract) * (product.price.units * delivery.quantity)
   }
 
   cents = unit_price.units.checked_mul(delivery.quantity) else fail Refusal.too_large

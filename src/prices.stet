@@ -1,18 +1,18 @@
 // The price that's in force on a date. It's that day's formula price, unless the contract has
 // reviews.
-part proofs/standing
+part proofs/cents, proofs/standing
 
 import time { Date, YearMonth }
 import ./amounts { Price }
 import ./contracts { Contract, Product }
 import ./coverage {
   as_of, formula_days, has_ordinary_past, has_unchanged_indexes, is_complete, is_covered,
-  ordinary_order,
+  ordinary_factor, ordinary_order,
 }
 import ./histories { History, are_reviews, history_until, is_within_caps }
-import ./levels { ordinary_growth }
 import ./quotes { Quote, quote }
 import ./refusals { Refusal }
+import ./rounding { is_round }
 import ./steps { is_on_formulas_side }
 import ./tables { Tables }
 
@@ -45,7 +45,7 @@ pub fn price_in_force(
   claim if is_covered(contract, tables, product, date)
       and has_ordinary_past(contract, tables, product, date)
       and product.price <= ordinary_order {
-    succeeds and result.unit_price.units <= ordinary_growth * product.price.units
+    succeeds and result.unit_price.units <= ordinary_factor(contract) * product.price.units
   }
 
   // Until the first review it's the original price, whatever the tables hold.
@@ -63,6 +63,10 @@ pub fn price_in_force(
 
   // The rules for formula prices hold too, taking the indexes as of the latest review.
   claim if succeeds { is_within_caps(result.unit_price, product) }
+  claim if succeeds {
+    is_round(result.unit_price, contract.round_to) or result.unit_price == product.price
+  }
+
   claim if succeeds and has_unchanged_indexes(contract, tables, product, as_of(contract, date)) {
     result.unit_price == product.price
   }

@@ -4,14 +4,16 @@
 import time { Date, YearMonth }
 import ./amounts { Change, Euros, Percent, Price, hundred_percent }
 import ./contracts { Contract, Product, Share }
-import ./coverage { has_ordinary_indexes, has_unchanged_indexes, is_complete, ordinary_order }
+import ./coverage {
+  has_ordinary_indexes, has_unchanged_indexes, is_complete, ordinary_factor, ordinary_order,
+}
 import ./fractions { is_rounding }
-import ./levels { has_levels, moves_ordinarily, ordinary_growth }
+import ./levels { has_levels, moves_ordinarily }
 import ./limits { LimitedChange }
 import ./months { base_months, delivery_months }
 import ./movements { Movement, measure, ordinary_change }
 import ./refusals { Refusal }
-import ./rounding { Increment, nearest_multiple, round_back }
+import ./rounding { Increment, is_close, is_round, nearest_multiple, round_back }
 import ./tables { Tables }
 
 // The factor 1, in the units of a Percent.
@@ -31,6 +33,21 @@ pub data Quote {
   unit_price: Price,
 }
 
+// Whether the indexes and the product's limits would let the price be this many cents.
+pub spec fn Quote.allows(self, cents: Int, product: Product) -> Bool {
+  limits = product.limits
+  original = product.price.units
+  moved = (cents - original) * one
+  if moved == 0 { return true }
+
+  (any line in @lines {
+    if moved > 0 { line.change.counted > 0 } else { line.change.counted < 0 }
+  })
+    and not (limits.threshold is some(threshold) and @change.measured.abs() <= threshold.percent)
+    and not (limits.max_rise is some(rise) and moved > original * rise.units + one / 2)
+    and not (limits.max_fall is some(fall) and -moved >= original * fall.units + one / 2)
+}
+
 pub fn quote(contract: Contract, tables: Tables, product: Product, date: Date) -> Quote {
   // If an index value is missing, there's no price. Otherwise there is, unless it's enormous.
   claim if succeeds { is_complete(contract, tables, product, date) }
@@ -38,7 +55,7 @@ pub fn quote(contract: Contract, tables: Tables, product: Product, date: Date) -
   claim if is_complete(contract, tables, product, date)
       and has_ordinary_indexes(contract, tables, product, date)
       and product.price <= ordinary_order {
-    succeeds and result.unit_price.units <= ordinary_growth * product.price.units
+    succeeds and result.unit_price.units <= ordinary_factor(contract) * product.price.units
   }
 
   // The price follows the formula, with a line for each share.
@@ -63,6 +80,22 @@ pub fn quote(contract: Contract, tables: Tables, product: Product, date: Date) -
         product.price.units * (one + result.change.counted.units),
         one,
       )
+  }
+
+  // It's then rounded to the nearest multiple, unless that would break one of the rules below.
+  claim if succeeds and contract.round_to is some(increment) {
+    nearest = nearest_multiple(result.to_the_cent, increment)
+    if result.allows(nearest, product) {
+      result.obstacle is none and result.unit_price.units == nearest
+    } else {
+      result.obstacle is not none
+        and result.unit_price == round_back(result.to_the_cent, increment, product.price)
+    }
+  }
+
+  claim if succeeds {
+    is_close(result.unit_price, result.to_the_cent, contract.round_to)
+      and (is_round(result.unit_price, contract.round_to) or result.unit_price == product.price)
   }
 
   // Unchanged indexes return exactly the original price.
@@ -116,6 +149,10 @@ pub fn quote(contract: Contract, tables: Tables, product: Product, date: Date) -
   lines = product.shares.map(share => line_for(share, tables, base, current))
   change = product.limits.apply(total_change(product, lines))
   to_the_cent = in_euros(adjusted(product.price, change.counted))
+  prove if change.counted <= ordinary_change {
+    to_the_cent.units <= levels.ordinary_growth * product.price.units
+  }
+
   unrounded = Quote { date, lines, change, to_the_cent, obstacle: none, unit_price: to_the_cent }
   if contract.round_to is some(increment) {
     unrounded.rounded(increment, product)
@@ -125,6 +162,11 @@ pub fn quote(contract: Contract, tables: Tables, product: Product, date: Date) -
 }
 
 fn Quote.rounded(take self, increment: Increment, product: Product) -> Quote {
+  claim succeeds or (fails :too_large and 2 * @to_the_cent.units > Int.max_value())
+  claim if succeeds {
+    result.unit_price.units <= max(2 * @to_the_cent.units, product.price.units)
+  }
+
   nearest = nearest_multiple(@to_the_cent, increment)
   obstacle = @obstacle_to(nearest, product)
   unit_price = if obstacle is none {

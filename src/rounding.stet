@@ -14,6 +14,12 @@ pub spec fn is_round(price: Price, round_to: Increment?) -> Bool {
   price.units % increment.units == 0
 }
 
+// Whether rounding changed a price by less than `round_to`, or not at all if there's none.
+pub spec fn is_close(rounded: Price, price: Price, round_to: Increment?) -> Bool {
+  increment = round_to else return rounded == price
+  (rounded.units - price.units).abs() < increment.units
+}
+
 // A half goes up. The result is in cents, since it may be too large for Euros.
 pub fn nearest_multiple(price: Price, increment: Increment) -> i128 {
   claim result % increment.units == 0
@@ -30,7 +36,7 @@ pub fn nearest_multiple(price: Price, increment: Increment) -> i128 {
 pub fn round_back(price: Price, increment: Increment, start: Price) -> Price {
   claim is_between(result, start, price)
   claim is_round(result, increment) or result == start
-  claim (result.units - price.units).abs() < increment.units
+  claim is_close(result, price, increment)
   claim every other: Price {
     if is_round(other, increment) and is_between(other, start, price) {
       is_between(result, other, price)

@@ -3,7 +3,7 @@ import json { Json }
 import ./amounts { Euros, Portion, Price, hundred_percent }
 import ./fractions { is_rounding }
 import ./limits { Margin }
-import ./rounding { Increment, is_between, round_back }
+import ./rounding { Increment, is_between, is_close, is_round, nearest_multiple, round_back }
 
 // Each is a percentage of the price that's in force before the review.
 pub data ReviewLimits {
@@ -86,10 +86,31 @@ pub fn ReviewLimits.step(
     }
   }
 
-  // Nothing is held back that the limits would allow.
+  // Nothing is held back that the limits would allow, except to get a round price.
   claim every price: Price {
     if result.allows(price) and is_between(price, before, formula) {
-      is_between(result.after, price, formula)
+      is_between(result.to_the_cent, price, formula)
+        and if is_round(price, round_to) { is_between(result.after, price, formula) }
+    }
+  }
+
+  // Only a capped price is rounded, and to the nearest multiple if the rules above allow that.
+  claim is_close(result.after, result.to_the_cent, round_to)
+  claim if result.outcome is :capped {
+    result.allows(result.to_the_cent)
+      and (is_round(result.after, round_to) or result.after == before or result.after == original)
+  } else {
+    result.after == result.to_the_cent
+  }
+
+  claim every price: Price {
+    if result.outcome is :capped
+        and round_to is some(increment)
+        and price.units == nearest_multiple(result.to_the_cent, increment)
+        and result.allows(price)
+        and is_between(price, before, formula)
+        and is_on_formulas_side(price, formula, original) {
+      result.after == price
     }
   }
 
