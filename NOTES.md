@@ -45,8 +45,6 @@
   and always for a product with no indexed shares.
 - A share's `limits` decide how far its index counts as having moved, and don't bound the rounding. So
   an index within its threshold hasn't risen, and a capped index's price goes to the nearest multiple.
-- A review compares the price in force with the rounded formula price, also to decide on a return to
-  the original price. Its limits' amounts stay in cents.
 - Percentages and index values have at most four decimal places, and prices two. More are refused,
   unless they're zeros, so a price of `1.250` is EUR 1.25.
 - A share of 0% still needs its index's values.

@@ -3,7 +3,7 @@
 A library, with a small command, that prices a delivery under a long-term contract that's tied to
 wage and material indexes. It selects the months, links series that changed their base year, applies
 thresholds and caps, and writes out a calculation that the customer can check by hand. Prices may
-stand between reviews, and it can list them all for a date.
+stand between reviews and be rounded to an agreed amount, and it can list them all for a date.
 
     price = original price × (fixed share + Σ share × current index / base index)
 
@@ -58,6 +58,10 @@ the original price. The invoice's [`history`](src/histories.stet) then has the s
 review's month, and each review up to the delivery, with its `Quote` and its
 [`Step`](src/steps.stet).
 
+The invoice also has the contract's `round_to`. A `Quote` and a `Step` each give their price before
+that rounding as `to_the_cent`, and after it as `unit_price` or `after`. A quote's `obstacle` says why
+its price isn't the nearest multiple, if it isn't.
+
 `price_list(contract, tables, date)` lists every product's price, or fails with an `UnpricedProduct`.
 `price_list_csv` writes that list as the command does.
 
@@ -72,6 +76,7 @@ It's JSON, as in [demo/contract.json](demo/contract.json). An unknown field is r
 | `lag_months` | A delivery uses the indexes of this many months earlier. |
 | `average_months` | Optional. Both the base and the current index are means of this many months, ending in the selected one. |
 | `reviews` | Optional. A `first_month` after the base month, and `every_months`, which is at least 1. |
+| `round_to` | Optional. An amount in euros, written like a price and at least 0.01. Prices are [rounded](#rounding) to its multiples. |
 | `products` | Each has an `id`, a `price` in euros, a `fixed_percent` and `shares`. |
 | `shares` | Each has a `percent`, an `index`, and the `base_year` of the series that the contract names. |
 | `limits` | Optional. A share's apply to its index's change, and a product's to the weighted total. |
@@ -90,7 +95,7 @@ With `reviews`, as in [demo/reviews/contract.json](demo/reviews/contract.json), 
 price in force on its date. Until the first review that's the original price, which needs no index
 values. A review takes effect on its month's first day:
 
-1. The *formula price* is that day's price by the rules above, with all `limits`.
+1. The *formula price* is that day's price by the rules above, with all `limits` and any `round_to`.
 2. Each of the `review_limits` becomes an amount: its percentage of the price in force, rounded to the
    cent, with a half going up. They're `threshold_percent`, `max_rise` and `max_fall`. Each is
    optional and at least 0, and `max_fall` is at most 100.
@@ -106,6 +111,26 @@ keep the old rows in the tables.
 A review's price isn't final. Every review is worked out from the tables passed in, so a corrected
 value corrects the prices, even those on a list that was already sent. Where a city has agreed that a
 price is final, keep the value as first published in that contract's tables.
+
+### Rounding
+
+With `"round_to": 0.10` or `1`, the formula price is worked out to the cent, and then rounded to the
+nearest multiple, with a half going up. So is the price that a review reaches if its cap holds it
+back, and the next review counts from there. The total is the rounded price times the quantity, and
+the calculation shows each price before and after rounding.
+
+Rounding never overrides the contract's other terms. Where the nearest multiple would, the price goes
+to the first multiple on the way back to where it started: the original price, or for a capped step
+the price before. If it meets one of those two prices first, it stops there. With a `round_to` of 1:
+
+| The nearest multiple would | Original | To the cent | Price |
+|-|-|-|-|
+| pass a cap in the product's `limits` or `review_limits`, here 5% | 1010.00 | 1060.50 | 1060.00 |
+| move a price whose indexes are unchanged, or within their thresholds or the product's | 1234.50 | 1234.50 | 1234.50 |
+| raise a price though no share rose, or lower it though none fell | 1234.60 | 1234.55 | 1234.60 |
+| take a capped step, here of 3%, away from the formula price, or back across the original | 10.10 | 10.40 | 10.10 |
+
+So a round price can't move at all under a review's cap that comes to less than `round_to`.
 
 ## The index tables
 
@@ -154,9 +179,9 @@ they hold for any index values, including rounded series that disagree where the
   values can't be undone, so for real series that's only approximately so.
 
 **The formula price,** which is the price in force if there are no reviews
-- It follows the formula above with its thresholds and caps. It stays within the product's caps to
-  the nearest cent, and doesn't move while the rounded change is within the product's threshold. It
-  rises only if an index rose, and falls only if one fell.
+- To the cent, it follows the formula above with its thresholds and caps. With or without `round_to`,
+  it stays within the product's caps to the nearest cent, and doesn't move while the rounded change is
+  within the product's threshold. It rises only if an index rose, and falls only if one fell.
 - It's exactly the original price if each index's linked mean is its base mean. That's so whenever
   the named series' rows for the current months repeat those for the base months. It's also so if no
   series moves from the first base month to the last current one, whatever value each stands at.
@@ -167,12 +192,17 @@ they hold for any index values, including rounded series that disagree where the
   only toward that day's formula price, and never past it.
 - Each limit's amount is its percentage of the price before, to the cent. A step breaks a limit only
   to return to the original price, and only if step 4 calls for it. It holds back nothing that the
-  limits would allow.
+  limits would allow, except what doesn't reach the next multiple of `round_to`.
 - The price stays within the caps of the product's `limits`, to the nearest cent. It's above the
   original only if the latest review's formula price is, and below it only if that is. So it's exactly
   the original price in all the cases above, taking the indexes as of the latest review.
 
-**The invoice and the price list,** with or without reviews
+**Rounding to `round_to`**
+- It changes a price by less than `round_to`, and every price in force is a multiple or the original.
+- A formula price or a capped step goes to the nearest multiple, except in the cases listed above.
+- A `round_to` of 0.01 gives the same price as none, whenever both give one.
+
+**The invoice and the price list,** with or without reviews or `round_to`
 - A delivery that the supplier delayed never costs more than the same delivery on its due date, by
   the same tables. If the late one has a price, so does the on-time one, unless its total is too
   large to hold.
@@ -202,10 +232,11 @@ that breaks this is refused, and code that builds such a product panics. The sam
 contract's products having different ids, its first review coming after its base month, and its having
 reviews if a product has review limits.
 
-**Only tested:** reading the JSON and the CSV, which missing value a refusal names, the printed
-calculation, the price list's CSV, and the command. That a value with a decimal comma is read whole or
-refused is tried with random values, column orders and extra columns, for each separator, in rows that
-have all four of their cells. Prices are compared with a plain model under random rebasing, with and
-without reviews. test/audit.py checks 750 printed calculations against rounded tables, 250 of them with
-reviews. It chooses the links itself, and then tries each again with a row missing.
-test/outside-caller.sh runs the example above in a project of its own.
+**Only tested:** reading the JSON and the CSV, which missing value a refusal names, which obstacle a
+quote names, the printed calculation, the price list's CSV, and the command. That a value with a
+decimal comma is read whole or refused is tried with random values, column orders and extra columns,
+for each separator, in rows that have all four of their cells. Prices are compared with a plain model
+under random rebasing, with and without reviews and `round_to`. test/audit.py checks 1,150 printed
+calculations against rounded tables, 450 of them with reviews and 400 with `round_to`. It chooses the
+links itself, and then tries each again with a row missing. test/outside-caller.sh runs the example
+above in a project of its own.
