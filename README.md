@@ -119,9 +119,9 @@ nearest multiple, with a half going up. So is the price that a review reaches if
 back, and the next review counts from there. The total is the rounded price times the quantity, and
 the calculation shows each price before and after rounding.
 
-Rounding never overrides the contract's other terms. Where the nearest multiple would, the price goes
-to the first multiple on the way back to where it started: the original price, or for a capped step
-the price before. If it meets one of those two prices first, it stops there. With a `round_to` of 1:
+In the four cases below, the price doesn't go to the nearest multiple. It goes to the first multiple on
+the way back to where it started: the original price, or for a capped step the price before. If it
+meets one of those two prices first, it stops there. With a `round_to` of 1:
 
 | The nearest multiple would | Original | To the cent | Price |
 |-|-|-|-|
@@ -130,7 +130,8 @@ the price before. If it meets one of those two prices first, it stops there. Wit
 | raise a price though no share rose, or lower it though none fell | 1234.60 | 1234.55 | 1234.60 |
 | take a capped step, here of 3%, away from the formula price, or back across the original | 10.10 | 10.40 | 10.10 |
 
-So a round price can't move at all under a review's cap that comes to less than `round_to`.
+So a round price can't move at all under a review's cap that comes to less than `round_to`. A share's
+cap limits only its index, so rounding can take the price past it.
 
 ## The index tables
 
@@ -157,8 +158,11 @@ this: add the new series' value for that year's December.
 
 ## What's proved, and what's tested
 
-The proofs run from `Tables.of(rows)` and a `Contract` to the `Invoice` or the price list. Unless a line says otherwise,
-they hold for any index values, including rounded series that disagree where they overlap.
+The proofs run from `Tables.of(rows)` and a `Contract` to the `Invoice` or the price list. Unless a line
+says otherwise, they hold for any index values, including rounded series that disagree where they overlap.
+
+Where a rule speaks of a product's indexes, that includes any with a share of 0%. It isn't proved that
+such an index leaves the price alone, and with `round_to` it can change it: see [REVIEWS.md](REVIEWS.md).
 
 **From the rows to an index's change**
 - The tables hold just the rows that they were given, and refuse them only if two contradict each
@@ -179,13 +183,17 @@ they hold for any index values, including rounded series that disagree where the
   values can't be undone, so for real series that's only approximately so.
 
 **The formula price,** which is the price in force if there are no reviews
-- To the cent, it follows the formula above with its thresholds and caps. With or without `round_to`,
-  it stays within the product's caps to the nearest cent, and doesn't move while the rounded change is
-  within the product's threshold. It rises only if an index rose, and falls only if one fell.
-- It's exactly the original price if each index's linked mean is its base mean. That's so whenever
-  the named series' rows for the current months repeat those for the base months. It's also so if no
-  series moves from the first base month to the last current one, whatever value each stands at.
-  There, a series with no overlap has to stand at 100, and the old one at its mean for that base year.
+- Before any `round_to`, it follows the formula above to the cent, with all thresholds and caps.
+- With or without `round_to`, it stays within the product's caps to the nearest cent, and is the
+  original price while the change, rounded to four places, is within the product's threshold.
+- It's above the original only if an index rose, and below it only if one fell. If one rose and another
+  fell, `round_to` can move it against their weighted total.
+- It's exactly the original price if the indexes are unchanged: each has the same linked mean in the
+  current months as in the base months.
+- An index is unchanged if the contract's series has the same values in both periods. It's also unchanged
+  if it was only rebased, and none of its series moved from the first base month to the last current one.
+  For a link with no month in common, the new series has to stand at 100, and the old one at its mean
+  for the new base year.
 
 **The price in force, with reviews**
 - It's the original price until the first review. It changes only on the first day of a review's month,
@@ -195,11 +203,14 @@ they hold for any index values, including rounded series that disagree where the
   limits would allow, except what doesn't reach the next multiple of `round_to`.
 - The price stays within the caps of the product's `limits`, to the nearest cent. It's above the
   original only if the latest review's formula price is, and below it only if that is. So it's exactly
-  the original price in all the cases above, taking the indexes as of the latest review.
+  the original price if the indexes were unchanged as of that review.
 
 **Rounding to `round_to`**
-- It changes a price by less than `round_to`, and every price in force is a multiple or the original.
-- A formula price or a capped step goes to the nearest multiple, except in the cases listed above.
+- Each rounding changes a price by less than `round_to`. But reviews build on rounded prices, so a price
+  in force can differ by much more than that from what it would be without `round_to`.
+- Every price in force is a multiple of `round_to`, or is the original price.
+- A formula price or a capped step goes to the nearest multiple, except in the four cases under
+  [Rounding](#rounding).
 - A `round_to` of 0.01 gives the same price as none, whenever both give one.
 
 **The invoice and the price list,** with or without reviews or `round_to`
