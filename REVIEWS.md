@@ -1,5 +1,87 @@
 # Reviews
 
+## 2027-01-08, a second look (276f454)
+One new bug, a small one: some valid tables are refused. It gives no wrong price. The bug with a share
+of 0%, in the next section, is still there and is the worse of the two.
+
+**Tried, where the first review didn't look**
+- 1,500 tables as a spreadsheet writes them, with notes and headings that hold other separators, quotes
+  and line breaks. 77 were refused, which is the bug below, and none was misread.
+- Slips in tables that are typed by hand, 23 ways to write a value, and other encodings.
+- About 60 odd contracts: repeated fields, wrong types, huge numbers and deep nesting.
+- 2,500 random contracts of 30 products, each compared with itself after a change. Reordering or repeating
+  rows, reordering or splitting shares, and rebasing changed no price. For raising an index, see point 3.
+- Files through links and pipes, options before the files, and a contract that another project saves
+  as JSON and reads again.
+- Price lists of 2,000 products after 20 years, with three rebased indexes and 12-month means: 5 s with
+  quarterly reviews, 20 s with monthly ones, and 40 s if the indexes are also rebased every year.
+
+Unless they say otherwise, the cases use this contract:
+
+    {"name": "C", "base_month": "2024-01", "lag_months": 2,
+     "products": [{"id": "head", "price": 1000.00, "fixed_percent": 20,
+       "shares": [{"percent": 80, "index": "wages", "base_year": 2020}]}]}
+
+### Bug: between semicolons, an extra column can get valid tables refused
+
+    index;base_year;month;value;note
+    wages;2020;2024-01;100,0;"Statistik Austria, Wien
+    final, checked"
+    wages;2020;2024-11;110,5;"Statistik Austria, Wien
+    final, checked"
+
+    tmp/main contract.json indexes.csv head 2025-01-15
+
+**The right answer is EUR 1084.00.** That's how a spreadsheet saves a note of two lines, and README.md says
+that any other column is ignored between semicolons. The program gives 1084.00 if each note is on one line.
+
+**It refuses the tables,** with exit code 2, and tells the user to do what they've already done:
+
+    indexed-price: index tables: extra column "index;base_year;month;value;note": tables separated by commas have only index, base_year, month and value, so remove that column, or use semicolons with decimal commas
+
+The same two rows are also refused with empty notes, under these extra headings:
+
+| Extra headings | What it says |
+|-|-|
+| `source (office, title, table, row, page, date)` | The same, naming `index;base_year;month;value;source (office`. With one comma fewer, it's right. |
+| `note;note` | `two columns have the same name, on line 1` |
+
+In a file of 36 rows, these headings are still refused, but the two-line notes pass. Files with tabs or
+bars were also refused for commas in a heading, and one with tabs for a repeated heading.
+
+### For the owner to decide
+I saw each of these. They follow README.md, NOTES.md or the rules of CSV, but could hurt a user.
+
+1. **Ditto marks in the notes hide a row, with no warning.** CSV reads all that's between the two `"` as
+   one note, so 2025-12 is lost and the link moves. On 2027-01-08 this bills 1194.42, and 1200.72 with
+   the word `ditto` in their place.
+
+       index;base_year;month;value;source
+       wages;2020;2024-01;100;Statistik Austria
+       wages;2020;2025-11;120;"
+       wages;2020;2025-12;121;"
+       wages;2025;2025-11;100,4;Statistik Austria
+       wages;2025;2025-12;100,6;
+       wages;2025;2026-11;104;
+
+   That row is also lost, with the same bill, if its index is typed `Wages` or ends in a no-break space.
+   The same goes for `wages,2025-12,121,0` under `index,month,value,base_year`, a gap that README.md names.
+2. **Keeping the values as first published doesn't make a review's price final,** though README.md gives
+   that as the way to do it. Take yearly reviews from 2025-01, an old series with 100 in 2024-01, 104 in
+   2024-11 and 110 to 121 through 2025, and a 2025 series with 108 in 2026-11. The review of 2027-01 gives
+   1197.92. Adding the new series' 104.8 for 2025-12, as README.md advises elsewhere, makes it 1197.56.
+3. **With `round_to` and a product's threshold, a higher index can lower the price.** This is the first
+   review's point 4 meeting a threshold. Take EUR 12.40, a `round_to` of 1, a threshold of 2 on the
+   `excess`, and 40% each on wages and metals, with metals at 99.9. Wages at 105 leave it at 12.40, and
+   wages at 106 make it 12.00.
+4. **A semicolon typed for the decimal comma passes, if the row also leaves out its note.** They share a key
+   in Austria. `wages;2020;2024-11;103;9` under `index;base_year;month;value;note` bills 1024.00 on
+   2025-01-15, and not 1031.20.
+5. **Delivering early can earn more than delivering on time.** With yearly reviews from 2025-01 and
+   Novembers of 110 and 104, an order that's due on 2026-03-01 costs 1032.00 then, and 1080.00 on 2025-12-31.
+6. **The first deliveries wait for a value that can't change their price.** A delivery on 2024-01-15 gets
+   the original price, but is refused until 2024-01's value is published, in spite of the lag.
+
 ## 2027-01-08, after `round_to` (67df4a7)
 One bug, which needs a contract with both `round_to` and a share of 0%.
 
