@@ -1,7 +1,10 @@
 import ./limits { Limits }
 import ./refusals { Refusal }
 import ./rounding { Increment }
-import ./samples { date, month, novembers, reviewed_head, tables_with, wages, yearly_contract }
+import ./samples {
+  date, mixed_head, month, november_market, novembers, reviewed_head, tables_with, wages,
+  yearly_contract,
+}
 
 fn history(product: Product, rows: Str, on: Str, round_to: Increment? = none) -> History {
   contract = Contract { ..yearly_contract([product]), round_to }
@@ -89,4 +92,18 @@ test "a cap's amount stays in cents, and the next review counts from the rounded
 test "a round price never moves under a cap that comes to less than round_to" {
   head = Product { ..reviewed_head(ReviewLimits { max_rise: each(3, 9) }), price: 10 }
   expect history(head, novembers("150 150"), "2026-06-10", round_to: 1).prices() == [10, 10]
+}
+
+fn prices_with_slow_falls(product: Product, published: Tables) -> List<Price>? {
+  limited = Product { ..product, review_limits: ReviewLimits { max_fall: 3 } }
+  contract = Contract { ..yearly_contract([limited]), round_to: 1 }
+  history_until(contract, published, limited, date("2026-06-10")).map(past => past.prices())
+}
+
+test "rounding doesn't keep a price from returning to the original" {
+  unweighted = november_market("120 100", "100 100.1")
+  expect prices_with_slow_falls(mixed_head(1234.50, 80, 0), unweighted) == [1432, 1234.50]
+
+  offsetting = november_market("120 101", "120 99")
+  expect prices_with_slow_falls(mixed_head(1234.60, 40, 40), offsetting) == [1432, 1234.60]
 }

@@ -1,7 +1,7 @@
 import ./limits { Limits, Threshold }
 import ./samples {
-  contract_for, date, market, novembers, reviewed_head, rounded_contract, rows, signal_head,
-  tables_with, wages,
+  contract_for, date, market, mixed_head, november_market, novembers, reviewed_head,
+  rounded_contract, rows, signal_head, tables_with, wages,
 }
 
 fn february_price(product: Product, tables: Tables) -> Price {
@@ -141,6 +141,29 @@ test "rounding doesn't move a price against all of its indexes" {
   expect rounded(head_at(1234.60), "99.995") == (1234.55, 1234.60, :no_index_rose)
   expect rounded(head_at(1234.40), "100.005") == (1234.45, 1234.40, :no_index_fell)
   expect rounded(head_at(1234.60), "100.005") == (1234.65, 1235, none)
+}
+
+// The price to the cent and the rounded price, of a product that follows wages and metals.
+fn mixed(product: Product, wage: Str, metal: Str, round_to: Increment = 1) -> (Price, Price) {
+  published = november_market(wage, metal)
+  found = quote(rounded_contract(round_to, [product]), published, product, date("2025-01-15"))
+  (found.to_the_cent, found.unit_price)
+}
+
+test "an index with a share of 0% doesn't move a rounded price" {
+  expect mixed(mixed_head(1234.50, 0, 0), "100", "100.1") == (1234.50, 1234.50)
+  expect mixed(mixed_head(1236, 80, 0), "99.9", "100.1", 10) == (1235.01, 1236)
+}
+
+test "it still needs its values" {
+  expect mixed(mixed_head(1234.50, 80, 0), "100", "") fails Refusal.missing_value("metals", _, _)
+}
+
+test "rounding doesn't move a price against its weighted total" {
+  expect mixed(mixed_head(12.40, 40, 40), "102", "99.9") == (12.49, 12.40)
+  expect mixed(mixed_head(12.40, 40, 40), "103", "99.9") == (12.54, 13)
+  expect mixed(mixed_head(12.40, 40, 40), "100.1", "99") == (12.36, 12)
+  expect mixed(mixed_head(12.60, 40, 40), "100.1", "99") == (12.55, 12.60)
 }
 
 test "a price that rounding would make too large is refused" {

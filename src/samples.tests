@@ -1,5 +1,6 @@
 // Helpers that several modules' tests share.
 import time { Date, YearMonth }
+import ./amounts { Portion, Price }
 import ./contracts { Contract, Product, Share }
 import ./rounding { Increment }
 import ./schedules { Schedule }
@@ -83,4 +84,18 @@ pub fn novembers(values: Str) -> Text {
   var text = wages(2020, "2024-01", "100")
   for at, value in values.words().list() { text.add(wages(2020, "{2024 + at}-11", value)) }
   text
+}
+
+// Tables with both wages and metals in those months.
+pub fn november_market(wage_values: Str, metal_values: Str) -> Tables {
+  tables_with([novembers(wage_values), novembers(metal_values).replace("wages", "metals")])
+}
+
+// A product for those tables. What doesn't follow wages or metals is fixed.
+pub fn mixed_head(price: Price, on_wages: Portion, on_metals: Portion) -> Product {
+  shares: List<Share> = [
+    Share { percent: on_wages, index: "wages", base_year: 2020 },
+    Share { percent: on_metals, index: "metals", base_year: 2020 },
+  ]
+  Product { id: "head", price, fixed_percent: 100 - on_wages - on_metals, shares }
 }
