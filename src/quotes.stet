@@ -98,6 +98,10 @@ pub fn quote(contract: Contract, tables: Tables, product: Product, date: Date) -
       and (is_round(result.unit_price, contract.round_to) or result.unit_price == product.price)
   }
 
+  // It ends up above the original only if it's above it to the cent, and likewise below.
+  claim if succeeds and result.to_the_cent <= product.price { result.unit_price <= product.price }
+  claim if succeeds and result.to_the_cent >= product.price { result.unit_price >= product.price }
+
   // Unchanged indexes return exactly the original price.
   claim if succeeds and (every line in result.lines { line.movement.is_unchanged() }) {
     result.unit_price == product.price
