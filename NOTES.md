@@ -32,6 +32,8 @@
 13. Rounding a price changes it by less than `round_to`.
 14. A listed price is the one that an on-time delivery is billed.
 15. A `round_to` of 0.01 gives the same prices as none.
+16. A rounded formula price is above the original only if the price to the cent is, and below it only
+    if that is. So an index with a share of 0% never changes a price.
 
 ## Other rules that a user would notice
 - The thresholds and caps in `limits` are measured from the contract's base month, and don't start
@@ -44,7 +46,7 @@
 - The original price needn't be a multiple of `round_to`. It's billed as it is until the first review,
   and always for a product with no indexed shares.
 - A share's `limits` decide how far its index counts as having moved, and don't bound the rounding. So
-  an index within its threshold hasn't risen, and a capped index's price goes to the nearest multiple.
+  a capped index's price goes to the nearest multiple.
 - Percentages and index values have at most four decimal places, and prices two. More are refused,
   unless they're zeros, so a price of `1.250` is EUR 1.25.
 - A share of 0% still needs its index's values.

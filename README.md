@@ -127,7 +127,7 @@ meets one of those two prices first, it stops there. With a `round_to` of 1:
 |-|-|-|-|
 | pass a cap in the product's `limits` or `review_limits`, here 5% | 1010.00 | 1060.50 | 1060.00 |
 | move a price whose indexes are unchanged, or within their thresholds or the product's | 1234.50 | 1234.50 | 1234.50 |
-| raise a price though no share rose, or lower it though none fell | 1234.60 | 1234.55 | 1234.60 |
+| be above the original though the price to the cent isn't, or below it though that isn't | 12.40 | 12.49 | 12.40 |
 | take a capped step, here of 3%, away from the formula price, or back across the original | 10.10 | 10.40 | 10.10 |
 
 So a round price can't move at all under a review's cap that comes to less than `round_to`. A share's
@@ -161,8 +161,8 @@ this: add the new series' value for that year's December.
 The proofs run from `Tables.of(rows)` and a `Contract` to the `Invoice` or the price list. Unless a line
 says otherwise, they hold for any index values, including rounded series that disagree where they overlap.
 
-Where a rule speaks of a product's indexes, that includes any with a share of 0%. It isn't proved that
-such an index leaves the price alone, and with `round_to` it can change it: see [REVIEWS.md](REVIEWS.md).
+Where a rule speaks of a product's indexes, that includes any with a share of 0%. But such an index never
+changes a price: tables that differ only in those indexes give the same one, whenever both give one.
 
 **From the rows to an index's change**
 - The tables hold just the rows that they were given, and refuse them only if two contradict each
@@ -186,8 +186,8 @@ such an index leaves the price alone, and with `round_to` it can change it: see 
 - Before any `round_to`, it follows the formula above to the cent, with all thresholds and caps.
 - With or without `round_to`, it stays within the product's caps to the nearest cent, and is the
   original price while the change, rounded to four places, is within the product's threshold.
-- It's above the original only if an index rose, and below it only if one fell. If one rose and another
-  fell, `round_to` can move it against their weighted total.
+- It's above the original only if an index rose, and below it only if one fell. After rounding, it's
+  above the original only if the price to the cent is, and below it only if that is.
 - It's exactly the original price if the indexes are unchanged: each has the same linked mean in the
   current months as in the base months.
 - An index is unchanged if the contract's series has the same values in both periods. It's also unchanged

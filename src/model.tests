@@ -104,22 +104,22 @@ fn model_rounding(case: Case, price: Int, is_allowed: fn(Int) -> Bool) -> Int {
 
 fn model_price(case: Case, month: Int) -> Int {
   last = max(month - (case.lag else 0), base_month)
-  var weighted = 0, directions = List<Int>()
+  var weighted = 0
   for tie in case.ties {
     then = tie.months[..=base_month].last_items(case.average).sum(each => each.level)
     now = tie.months[..=last].last_items(case.average).sum(each => each.level)
     counted = model_limits(tie.terms, nearest((now - then) * million, then))
     weighted += tie.share * counted
-    directions.push(counted.sign())
   }
 
   original = Int(case.cents)
   measured = nearest(weighted, million)
   change = model_limits(case.terms, measured)
-  model_rounding(case, original + nearest(change * original, million), price => {
+  to_the_cent = original + nearest(change * original, million)
+  model_rounding(case, to_the_cent, price => {
     moved = price - original
     if moved == 0 { return true }
-    directions.has(moved.sign())
+    moved.sign() == (to_the_cent - original).sign()
       and not (case.terms.threshold is some(percent) and measured.abs() <= percent * 10_000)
       and not (case.terms.max_rise is some(rise) and moved > nearest(rise * original, 100))
       and not (case.terms.max_fall is some(fall) and moved < nearest(-fall * original, 100))

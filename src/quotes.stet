@@ -22,7 +22,7 @@ const one = hundred_percent.units
 pub data Line { share: Share, movement: Movement, change: LimitedChange }
 
 // What keeps a formula price from the nearest multiple of the contract's `round_to`.
-pub type Obstacle = threshold | cap | no_index_rose | no_index_fell
+pub type Obstacle = threshold | cap | no_rise | no_fall
 
 pub data Quote {
   date: Date,
@@ -33,16 +33,15 @@ pub data Quote {
   unit_price: Price,
 }
 
-// Whether the indexes and the product's limits would let the price be this many cents.
+// Whether the price to the cent and the product's limits would let the rounded price be this many
+// cents.
 pub spec fn Quote.allows(self, cents: Int, product: Product) -> Bool {
   limits = product.limits
   original = product.price.units
   moved = (cents - original) * one
   if moved == 0 { return true }
 
-  (any line in @lines {
-    if moved > 0 { line.change.counted > 0 } else { line.change.counted < 0 }
-  })
+  (if moved > 0 { @to_the_cent > product.price } else { @to_the_cent < product.price })
     and not (limits.threshold is some(threshold) and @change.measured.abs() <= threshold.percent)
     and not (limits.max_rise is some(rise) and moved > original * rise.units + one / 2)
     and not (limits.max_fall is some(fall) and -moved >= original * fall.units + one / 2)
@@ -188,10 +187,10 @@ fn Quote.obstacle_to(self, cents: i128, product: Product) -> Obstacle? {
   limits = product.limits
   if limits.threshold is not none and @change.after_threshold == 0 { return :threshold }
   if cents > product.price.units {
-    if @lines.all(line => line.change.counted <= 0) { return :no_index_rose }
+    if @to_the_cent <= product.price { return :no_rise }
     if limits.max_rise is some(rise) and cents > adjusted(product.price, rise) { return :cap }
   } else {
-    if @lines.all(line => line.change.counted >= 0) { return :no_index_fell }
+    if @to_the_cent >= product.price { return :no_fall }
     if limits.max_fall is some(fall) and cents < adjusted(product.price, -fall) { return :cap }
   }
 

@@ -102,11 +102,11 @@ test "it's rounded to the cent first, and a half goes up both times" {
 }
 
 test "unchanged indexes return the original price, though it isn't round" {
-  expect rounded(head_at(1234.50), "100") == (1234.50, 1234.50, :no_index_rose)
-  expect rounded(head_at(1234.49), "100") == (1234.49, 1234.49, :no_index_fell)
+  expect rounded(head_at(1234.50), "100") == (1234.50, 1234.50, :no_rise)
+  expect rounded(head_at(1234.49), "100") == (1234.49, 1234.49, :no_fall)
 
   fixed = Product { id: "pole", price: 80.50, fixed_percent: 100, shares: [] }
-  expect rounded(fixed, "110") == (80.50, 80.50, :no_index_rose)
+  expect rounded(fixed, "110") == (80.50, 80.50, :no_rise)
 }
 
 test "rounding doesn't move a price within its threshold, or within its index's" {
@@ -116,7 +116,7 @@ test "rounding doesn't move a price within its threshold, or within its index's"
 
   var product = head_at(1234.50)
   product.shares[0].limits = limits
-  expect rounded(product, "102") == (1234.50, 1234.50, :no_index_rose)
+  expect rounded(product, "102") == (1234.50, 1234.50, :no_rise)
 }
 
 test "rounding doesn't take a price past its cap, whether or not the cap was reached" {
@@ -138,9 +138,14 @@ test "a share's cap limits its index, and not the rounding" {
 }
 
 test "rounding doesn't move a price against all of its indexes" {
-  expect rounded(head_at(1234.60), "99.995") == (1234.55, 1234.60, :no_index_rose)
-  expect rounded(head_at(1234.40), "100.005") == (1234.45, 1234.40, :no_index_fell)
+  expect rounded(head_at(1234.60), "99.995") == (1234.55, 1234.60, :no_rise)
+  expect rounded(head_at(1234.40), "100.005") == (1234.45, 1234.40, :no_fall)
   expect rounded(head_at(1234.60), "100.005") == (1234.65, 1235, none)
+}
+
+test "nor one whose indexes moved it by less than half a cent" {
+  expect rounded(head_at(12.60), "100.01") == (12.60, 12.60, :no_rise)
+  expect rounded(head_at(12.40), "99.99") == (12.40, 12.40, :no_fall)
 }
 
 // The price to the cent and the rounded price, of a product that follows wages and metals.
@@ -168,7 +173,7 @@ test "rounding doesn't move a price against its weighted total" {
 
 test "a price that rounding would make too large is refused" {
   most = Euros.units(Int.max_value())
-  expect rounded(head_at(most), "100", 0.10) == (most, most, :no_index_rose)
+  expect rounded(head_at(most), "100", 0.10) == (most, most, :no_rise)
 
   increment = Euros.units(Int.max_value() / 2 + 1)
   expect rounded(head_at(increment), "200", increment) fails Refusal.too_large

@@ -255,10 +255,10 @@ fn price_section(label: Str, invoice: Invoice, quote: Quote) -> Text {
 }
 
 table obstacle_text(obstacle: Obstacle) -> Text {
-  :threshold     => "not rounded, since the threshold isn't exceeded"
-  :cap           => "rounded toward the original price, to keep to the cap"
-  :no_index_rose => "not rounded up past the original price, since no share rose"
-  :no_index_fell => "not rounded down past the original price, since no share fell"
+  :threshold => "not rounded, since the threshold isn't exceeded"
+  :cap       => "rounded toward the original price, to keep to the cap"
+  :no_rise   => "not rounded up past the original price, since the price to the cent isn't above it"
+  :no_fall   => "not rounded down past the original price, since the price to the cent isn't below it"
 }
 
 fn indented(spaces: Size, rows: [List<Text>], alignments: [Align] = []) -> Text {

@@ -107,8 +107,12 @@ test "it says why a price isn't the nearest multiple" {
   head = Product { ..reviewed_head(), price: 1234.50, limits: Limits { max_rise: 3 } }
   expect in_whole_euros(head, "110")
     .contains("EUR 1271.00, rounded toward the original price, to keep to the cap\n")
-  expect in_whole_euros(head, "100")
-    .contains("EUR 1234.50, not rounded up past the original price, since no share rose\n")
+  expect in_whole_euros(head, "100").contains(
+    "EUR 1234.50, not rounded up past the original price, since the price to the cent isn't above it\n"
+  )
+  expect in_whole_euros(Product { ..head, price: 12.40 }, "100.5").contains(
+    "EUR 12.40, not rounded down past the original price, since the price to the cent isn't below it\n"
+  )
 }
 
 test "the history gives a capped price before and after rounding" {

@@ -219,7 +219,7 @@ def audit_change(section, ratio, limits):
     return 1 + change / 100
 
 
-def audit_rounding(section, label, price, factors, contract):
+def audit_rounding(section, label, price, contract):
     """Returns the rounded formula price."""
     [product] = contract["products"]
     original, limits, unit = exact(product["price"]), product["limits"], exact(contract["round_to"])
@@ -231,10 +231,10 @@ def audit_rounding(section, label, price, factors, contract):
     def objection(other):
         if other != original and "threshold" in limits and abs(change) <= exact(limits["threshold"]["percent"]):
             return "not rounded, since the threshold isn't exceeded"
-        if other > original and max(factors) <= 1:
-            return "not rounded up past the original price, since no share rose"
-        if other < original and min(factors) >= 1:
-            return "not rounded down past the original price, since no share fell"
+        if other > original >= price:
+            return "not rounded up past the original price, since the price to the cent isn't above it"
+        if other < original <= price:
+            return "not rounded down past the original price, since the price to the cent isn't below it"
         if not at_cap("max_fall", -1) <= other <= at_cap("max_rise", 1):
             return "rounded toward the original price, to keep to the cap"
         return None
@@ -250,7 +250,7 @@ def audit_quote(text, month, contract, tables, spans, label="Unit price"):
     [product] = contract["products"]
     *index_sections, shares_section, price_section = text.split("\n\n")[1 : len(INDEXES) + 3]
     base_months, months = selected_months(contract, BASE_MONTH), selected_months(contract, month)
-    total, factors = exact(product["fixed_percent"]), []
+    total = exact(product["fixed_percent"])
     assert figures("fixed +#% +# +#%", shares_section) == [total, 1, total]
     for share, section in zip(product["shares"], index_sections):
         index, percent = share["index"], exact(share["percent"])
@@ -261,7 +261,6 @@ def audit_quote(text, month, contract, tables, spans, label="Unit price"):
         factor = audit_change(section, current / base, share["limits"])
         assert figures(index + " +#% +# +#%", shares_section) == [percent, factor, percent * factor]
         total += percent * factor
-        factors.append(factor)
 
     assert figures("Total +100% +#%", shares_section) == [total]
     factor = audit_change(price_section, total / 100, product["limits"])
@@ -269,7 +268,7 @@ def audit_quote(text, month, contract, tables, spans, label="Unit price"):
     price = rounded(original * factor, 2)
     if "round_to" in contract:
         assert figures("To the cent +EUR # × # = EUR #", price_section) == [original, factor, price]
-        return audit_rounding(price_section, label, price, factors, contract)
+        return audit_rounding(price_section, label, price, contract)
     assert figures(label + " +EUR # × # = EUR #", price_section) == [original, factor, price]
     return price
 
