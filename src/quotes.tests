@@ -171,6 +171,16 @@ test "rounding doesn't move a price against its weighted total" {
   expect mixed(mixed_head(12.60, 40, 40), "100.1", "99") == (12.55, 12.60)
 }
 
+test "a cheap part isn't rounded to nothing" {
+  expect mixed(mixed_head(0.45, 80, 0), "90", "100") == (0.41, 0.45)
+  expect mixed(mixed_head(3, 100, 0), "15", "100") == (0.45, 1)
+}
+
+test "unless it comes to nothing to the cent" {
+  expect mixed(mixed_head(3, 100, 0), "0.1", "100") == (0, 0)
+  expect mixed(mixed_head(0, 100, 0), "150", "100") == (0, 0)
+}
+
 test "a price that rounding would make too large is refused" {
   most = Euros.units(Int.max_value())
   expect rounded(head_at(most), "100", 0.10) == (most, most, :no_rise)
