@@ -101,6 +101,9 @@ pub fn quote(contract: Contract, tables: Tables, product: Product, date: Date) -
   claim if succeeds and result.to_the_cent <= product.price { result.unit_price <= product.price }
   claim if succeeds and result.to_the_cent >= product.price { result.unit_price >= product.price }
 
+  // Rounding never makes a product free.
+  claim if succeeds and result.to_the_cent > 0 { result.unit_price > 0 }
+
   // Unchanged indexes return exactly the original price.
   claim if succeeds and (every line in result.lines { line.movement.is_unchanged() }) {
     result.unit_price == product.price

@@ -114,6 +114,9 @@ pub fn ReviewLimits.step(
     }
   }
 
+  // Rounding never makes a product free.
+  claim if result.to_the_cent > 0 { result.after > 0 }
+
   // The outcome names what decided the step.
   claim match result.outcome {
     :in_full => result.after == formula and not result.is_within_threshold()
