@@ -119,7 +119,7 @@ nearest multiple, with a half going up. So is the price that a review reaches if
 back, and the next review counts from there. The total is the rounded price times the quantity, and
 the calculation shows each price before and after rounding.
 
-In the four cases below, the price doesn't go to the nearest multiple. It goes to the first multiple on
+In the cases below, the price doesn't go to the nearest multiple. It goes to the first multiple on
 the way back to where it started: the original price, or for a capped step the price before. If it
 meets one of those two prices first, it stops there. With a `round_to` of 1:
 
@@ -128,6 +128,7 @@ meets one of those two prices first, it stops there. With a `round_to` of 1:
 | pass a cap in the product's `limits` or `review_limits`, here 5% | 1010.00 | 1060.50 | 1060.00 |
 | move a price whose indexes are unchanged, or within their thresholds or the product's | 1234.50 | 1234.50 | 1234.50 |
 | be above the original though the price to the cent isn't, or below it though that isn't | 12.40 | 12.49 | 12.40 |
+| be zero though the price to the cent isn't | 3.00 | 0.45 | 1.00 |
 | take a capped step, here of 3%, away from the formula price, or back across the original | 10.10 | 10.40 | 10.10 |
 
 So a round price can't move at all under a review's cap that comes to less than `round_to`. A share's
@@ -208,8 +209,9 @@ changes a price: tables that differ only in those indexes give the same one, whe
 **Rounding to `round_to`**
 - Each rounding changes a price by less than `round_to`. But reviews build on rounded prices, so a price
   in force can differ by much more than that from what it would be without `round_to`.
+- No rounding takes a price that's above zero to the cent down to zero.
 - Every price in force is a multiple of `round_to`, or is the original price.
-- A formula price or a capped step goes to the nearest multiple, except in the four cases under
+- A formula price or a capped step goes to the nearest multiple, except in the cases under
   [Rounding](#rounding).
 - A `round_to` of 0.01 gives the same price as none, whenever both give one.
 

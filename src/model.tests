@@ -120,6 +120,7 @@ fn model_price(case: Case, month: Int) -> Int {
     moved = price - original
     if moved == 0 { return true }
     moved.sign() == (to_the_cent - original).sign()
+      and (price > 0 or to_the_cent == 0)
       and not (case.terms.threshold is some(percent) and measured.abs() <= percent * 10_000)
       and not (case.terms.max_rise is some(rise) and moved > nearest(rise * original, 100))
       and not (case.terms.max_fall is some(fall) and moved < nearest(-fall * original, 100))

@@ -22,7 +22,7 @@ const one = hundred_percent.units
 pub data Line { share: Share, movement: Movement, change: LimitedChange }
 
 // What keeps a formula price from the nearest multiple of the contract's `round_to`.
-pub type Obstacle = threshold | cap | no_rise | no_fall
+pub type Obstacle = threshold | cap | no_rise | no_fall | zero
 
 pub data Quote {
   date: Date,
@@ -42,6 +42,7 @@ pub spec fn Quote.allows(self, cents: Int, product: Product) -> Bool {
   if moved == 0 { return true }
 
   (if moved > 0 { @to_the_cent > product.price } else { @to_the_cent < product.price })
+    and (cents > 0 or @to_the_cent == 0)
     and not (limits.threshold is some(threshold) and @change.measured.abs() <= threshold.percent)
     and not (limits.max_rise is some(rise) and moved > original * rise.units + one / 2)
     and not (limits.max_fall is some(fall) and -moved >= original * fall.units + one / 2)
@@ -195,6 +196,7 @@ fn Quote.obstacle_to(self, cents: i128, product: Product) -> Obstacle? {
   } else {
     if @to_the_cent >= product.price { return :no_fall }
     if limits.max_fall is some(fall) and cents < adjusted(product.price, -fall) { return :cap }
+    if cents == 0 and @to_the_cent > 0 { return :zero }
   }
 
   none

@@ -259,6 +259,7 @@ table obstacle_text(obstacle: Obstacle) -> Text {
   :cap       => "rounded toward the original price, to keep to the cap"
   :no_rise   => "not rounded up past the original price, since the price to the cent isn't above it"
   :no_fall   => "not rounded down past the original price, since the price to the cent isn't below it"
+  :zero      => "rounded toward the original price, so that the product isn't free"
 }
 
 fn indented(spaces: Size, rows: [List<Text>], alignments: [Align] = []) -> Text {

@@ -113,6 +113,8 @@ test "it says why a price isn't the nearest multiple" {
   expect in_whole_euros(Product { ..head, price: 12.40 }, "100.5").contains(
     "EUR 12.40, not rounded down past the original price, since the price to the cent isn't below it\n"
   )
+  expect in_whole_euros(Product { ..head, price: 0.45 }, "90")
+    .contains("EUR 0.45, rounded toward the original price, so that the product isn't free\n")
 }
 
 test "the history gives a capped price before and after rounding" {

@@ -237,6 +237,8 @@ def audit_rounding(section, label, price, contract):
             return "not rounded down past the original price, since the price to the cent isn't below it"
         if not at_cap("max_fall", -1) <= other <= at_cap("max_rise", 1):
             return "rounded toward the original price, to keep to the cap"
+        if other <= 0 < price:
+            return "rounded toward the original price, so that the product isn't free"
         return None
 
     reason = objection(nearest_multiple(price, unit)) or f"the nearest multiple of EUR {float(unit):.2f}"
