@@ -131,12 +131,6 @@ test "it may take it up to the cap, to the nearest cent" {
   expect rounded(head_at(10.05, Limits { max_rise: 10 }), "112.4", 0.02) == (11.05, 11.06, none)
 }
 
-test "a share's cap limits its index, and not the rounding" {
-  var product = head_at(1010)
-  product.shares[0].limits = Limits { max_rise: 10 }
-  expect rounded(product, "120") == (1090.80, 1091, none)
-}
-
 test "rounding doesn't move a price against all of its indexes" {
   expect rounded(head_at(1234.60), "99.995") == (1234.55, 1234.60, :no_rise)
   expect rounded(head_at(1234.40), "100.005") == (1234.45, 1234.40, :no_fall)
@@ -179,6 +173,50 @@ test "a cheap part isn't rounded to nothing" {
 test "unless it comes to nothing to the cent" {
   expect mixed(mixed_head(3, 100, 0), "0.1", "100") == (0, 0)
   expect mixed(mixed_head(0, 100, 0), "150", "100") == (0, 0)
+}
+
+fn with_share_limits(
+  take product: Product,
+  on_wages: Limits,
+  on_metals: Limits = Limits {},
+) -> Product {
+  product.shares[0].limits = on_wages
+  product.shares[1].limits = on_metals
+  product
+}
+
+test "rounding keeps to a share's cap, though a share of 0% has none" {
+  rising = with_share_limits(mixed_head(1020, 100, 0), Limits { max_rise: 3 })
+  expect mixed(rising, "110", "100") == (1050.60, 1050)
+  expect mixed(rising, "102.99", "100") == (1050.50, 1050)
+
+  falling = with_share_limits(mixed_head(1020, 100, 0), Limits { max_fall: 3 })
+  expect mixed(falling, "90", "100") == (989.40, 990)
+}
+
+test "it keeps to the weighted total of the shares' caps" {
+  one_share = with_share_limits(mixed_head(1010, 80, 0), Limits { max_rise: 10 })
+  expect mixed(one_share, "120", "100") == (1090.80, 1090)
+
+  both = with_share_limits(mixed_head(1025, 40, 40), Limits { max_rise: 2 }, Limits { max_rise: 4 })
+  expect mixed(both, "110", "104") == (1049.60, 1049)
+}
+
+test "that total is rounded to six places, with a half going up" {
+  // Half of 3.0001% is 1.50005%, which counts as 1.5001% up and as 1.5000% down.
+  product =
+    with_share_limits(mixed_head(1_000_000, 50, 0), Limits { max_rise: 3.0001, max_fall: 3.0001 })
+  expect mixed(product, "103", "100", 13) == (1_015_000, 1_015_001)
+  expect mixed(product, "90", "100", 3) == (985_000, 985_002)
+}
+
+test "the shares set no bound in a direction in which one of them has no cap" {
+  product = with_share_limits(
+    mixed_head(1025, 40, 40),
+    Limits { max_rise: 2 },
+    each(Limits {}, Limits { max_fall: 4 }),
+  )
+  expect mixed(product, "110", "104") == (1049.60, 1050)
 }
 
 test "a price that rounding would make too large is refused" {
