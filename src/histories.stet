@@ -5,7 +5,7 @@ import ./contracts { Contract, Product }
 import ./coverage {
   formula_days, has_ordinary_past, is_complete, is_covered, ordinary_factor, ordinary_order,
 }
-import ./quotes { Quote, quote }
+import ./quotes { Quote, is_within_share_caps, quote }
 import ./rounding { is_round }
 import ./schedules { Schedule }
 import ./steps { ReviewLimits, Step }
@@ -36,13 +36,14 @@ pub spec fn are_reviews(
   }
 }
 
-// Whether a price keeps to the product's own caps, to the nearest cent.
+// Whether a price keeps to the product's own caps and to its shares', to the nearest cent.
 pub spec fn is_within_caps(price: Price, product: Product) -> Bool {
   one = hundred_percent.units
   moved = (price.units - product.price.units) * one
   not (product.limits.max_rise is some(rise) and moved > product.price.units * rise.units + one / 2)
     and not (product.limits.max_fall is some(fall)
       and -moved > product.price.units * fall.units + one / 2)
+    and is_within_share_caps(price.units, product)
 }
 
 // Returns none if the contract has no reviews.

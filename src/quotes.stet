@@ -48,6 +48,24 @@ pub spec fn Quote.allows(self, cents: Int, product: Product) -> Bool {
     and not (limits.max_fall is some(fall) and -moved >= original * fall.units + one / 2)
 }
 
+// Whether a price of this many cents keeps to the weighted total of the shares' caps. There's no
+// such total in a direction in which a share above 0% has no cap.
+pub spec fn is_within_share_caps(cents: Int, product: Product) -> Bool {
+  shares = product.shares
+  rises = shares.sum(share => share.percent.units * (share.limits.max_rise else 0).units)
+  falls = shares.sum(share => share.percent.units * (share.limits.max_fall else 0).units)
+  (shares.any(share => share.percent > 0 and share.limits.max_rise is none)
+      or cents <= cents_after(product.price, rises))
+    and (shares.any(share => share.percent > 0 and share.limits.max_fall is none)
+      or cents >= cents_after(product.price, -falls))
+}
+
+// The price after a sum of weighted changes, which is rounded to six places, and then to the cent.
+spec fn cents_after(price: Price, weighted: Int) -> Int {
+  change = (weighted + one / 2).floor_div(one)
+  (price.units * (one + change) + one / 2).floor_div(one)
+}
+
 pub fn quote(contract: Contract, tables: Tables, product: Product, date: Date) -> Quote {
   // If an index value is missing, there's no price. Otherwise there is, unless it's enormous.
   claim if succeeds { is_complete(contract, tables, product, date) }
@@ -124,6 +142,7 @@ pub fn quote(contract: Contract, tables: Tables, product: Product, date: Date) -
   }
 
   // It stays within its caps, to the nearest cent, and doesn't move within its threshold.
+  claim if succeeds { is_within_share_caps(result.unit_price.units, product) }
   claim if succeeds and product.limits.max_rise is some(rise) {
     (result.unit_price.units - product.price.units) * one
       <= product.price.units * rise.units + one / 2
