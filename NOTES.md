@@ -19,7 +19,8 @@
 4. A delivery that the supplier delayed never earns more than it would have on time.
 5. A price never moves further than its cap allows, to the nearest cent, and doesn't move within
    its threshold. A cap limits the percentage, and the price is then rounded as usual, even if that
-   passes the cap by half a cent: EUR 10.05 capped at 10% becomes 11.06.
+   passes the cap by half a cent: EUR 10.05 capped at 10% becomes 11.06. Where every share above 0% has a
+   cap in one direction, their weighted total is such a cap, and `round_to` keeps to it too.
 6. No price rests on a guess. If an index value is missing, there's no price.
 7. The city can get the same price, to the cent, from the figures printed in the calculation.
 8. In a row that has all four cells, a value typed with a decimal comma is read whole, or the tables
@@ -46,8 +47,8 @@
   multiplied by the quantity.
 - The original price needn't be a multiple of `round_to`. It's billed as it is until the first review,
   and always for a product with no indexed shares.
-- A share's `limits` decide how far its index counts as having moved, and don't bound the rounding. So
-  a capped index's price goes to the nearest multiple.
+- Rounding keeps to the weighted total of the shares' caps as it does to a product's cap, so no
+  threshold's percentage is taken off that total, even where only the `excess` counts.
 - Percentages and index values have at most four decimal places, and prices two. More are refused,
   unless they're zeros, so a price of `1.250` is EUR 1.25.
 - A share of 0% still needs its index's values.

@@ -126,13 +126,18 @@ meets one of those two prices first, it stops there. With a `round_to` of 1:
 | The nearest multiple would | Original | To the cent | Price |
 |-|-|-|-|
 | pass a cap in the product's `limits` or `review_limits`, here 5% | 1010.00 | 1060.50 | 1060.00 |
+| pass the weighted total of the shares' caps, here 3% | 1020.00 | 1050.60 | 1050.00 |
 | move a price whose indexes are unchanged, or within their thresholds or the product's | 1234.50 | 1234.50 | 1234.50 |
 | be above the original though the price to the cent isn't, or below it though that isn't | 12.40 | 12.49 | 12.40 |
 | be zero though the price to the cent isn't | 3.00 | 0.45 | 1.00 |
 | take a capped step, here of 3%, away from the formula price, or back across the original | 10.10 | 10.40 | 10.10 |
 
-So a round price can't move at all under a review's cap that comes to less than `round_to`. A share's
-cap limits only its index, so rounding can take the price past it.
+So a round price can't move at all under a review's cap that comes to less than `round_to`.
+
+The shares' caps bound a rise if every share above 0% has a `max_rise`, and a fall if every one has a
+`max_fall`. Their weighted total is rounded to six places like any other: 40% capped at 2% and 40%
+capped at 4% make 2.4%. If a share above 0% has no cap in that direction, the shares set no bound on
+rounding.
 
 ## The index tables
 
@@ -185,8 +190,9 @@ changes a price: tables that differ only in those indexes give the same one, whe
 
 **The formula price,** which is the price in force if there are no reviews
 - Before any `round_to`, it follows the formula above to the cent, with all thresholds and caps.
-- With or without `round_to`, it stays within the product's caps to the nearest cent, and is the
-  original price while the change, rounded to four places, is within the product's threshold.
+- With or without `round_to`, it stays within the product's caps and any weighted total of its shares'
+  caps, to the nearest cent. It's the original price while the change, rounded to four places, is within
+  the product's threshold.
 - It's above the original only if an index rose, and below it only if one fell. After rounding, it's
   above the original only if the price to the cent is, and below it only if that is.
 - It's exactly the original price if the indexes are unchanged: each has the same linked mean in the
@@ -202,9 +208,9 @@ changes a price: tables that differ only in those indexes give the same one, whe
 - Each limit's amount is its percentage of the price before, to the cent. A step breaks a limit only
   to return to the original price, and only if step 4 calls for it. It holds back nothing that the
   limits would allow, except what doesn't reach the next multiple of `round_to`.
-- The price stays within the caps of the product's `limits`, to the nearest cent. It's above the
-  original only if the latest review's formula price is, and below it only if that is. So it's exactly
-  the original price if the indexes were unchanged as of that review.
+- The price stays within the caps of the product's `limits` and any weighted total of its shares' caps,
+  to the nearest cent. It's above the original only if the latest review's formula price is, and below
+  it only if that is. So it's exactly the original price if the indexes were unchanged as of that review.
 
 **Rounding to `round_to`**
 - Each rounding changes a price by less than `round_to`. But reviews build on rounded prices, so a price
@@ -249,7 +255,7 @@ reviews if a product has review limits.
 quote names, the printed calculation, the price list's CSV, and the command. That a value with a
 decimal comma is read whole or refused is tried with random values, column orders and extra columns,
 for each separator, in rows that have all four of their cells. Prices are compared with a plain model
-under random rebasing, with and without reviews and `round_to`. test/audit.py checks 1,150 printed
-calculations against rounded tables, 450 of them with reviews and 400 with `round_to`. It chooses the
+under random rebasing, with and without reviews and `round_to`. test/audit.py checks 1,300 printed
+calculations against rounded tables, 500 of them with reviews and 550 with `round_to`. It chooses the
 links itself, and then tries each again with a row missing. test/outside-caller.sh runs the example
 above in a project of its own.

@@ -124,7 +124,21 @@ fn model_price(case: Case, month: Int) -> Int {
       and not (case.terms.threshold is some(percent) and measured.abs() <= percent * 10_000)
       and not (case.terms.max_rise is some(rise) and moved > nearest(rise * original, 100))
       and not (case.terms.max_fall is some(fall) and moved < nearest(-fall * original, 100))
+      and not (model_share_caps(case, moved.sign()) is some(total)
+        and moved.abs() > nearest(total * original, million).abs())
   })
+}
+
+// The weighted total of the shares' caps in this direction, if each share above 0% has one.
+fn model_share_caps(case: Case, direction: Int) -> Int? {
+  var weighted = 0
+  for tie in case.ties {
+    if tie.share == 0 { continue }
+    percent = try (if direction > 0 { tie.terms.max_rise } else { tie.terms.max_fall })
+    weighted += tie.share * percent * 10_000 * direction
+  }
+
+  nearest(weighted, million)
 }
 
 fn model_review(case: Case, reviews: Reviews, price: Int, formula: Int) -> Int {

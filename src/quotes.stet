@@ -22,7 +22,13 @@ const one = hundred_percent.units
 pub data Line { share: Share, movement: Movement, change: LimitedChange }
 
 // What keeps a formula price from the nearest multiple of the contract's `round_to`.
-pub type Obstacle = threshold | cap | no_rise | no_fall | zero
+pub type Obstacle =
+  | threshold
+  | cap
+  | share_caps(Change)  // This is the weighted total of the shares' caps.
+  | no_rise
+  | no_fall
+  | zero
 
 pub data Quote {
   date: Date,
@@ -33,8 +39,14 @@ pub data Quote {
   unit_price: Price,
 }
 
-// Whether the price to the cent and the product's limits would let the rounded price be this many
-// cents.
+// Whether the price to the cent follows from the lines, with the product's limits.
+pub spec fn Quote.follows_formula(self, product: Product) -> Bool {
+  is_rounding(@change.measured.units, weighted_changes(@lines), one)
+    and @change == product.limits.apply(@change.measured)
+    and is_rounding(@to_the_cent.units, product.price.units * (one + @change.counted.units), one)
+}
+
+// Whether the price to the cent and the limits would let the rounded price be this many cents.
 pub spec fn Quote.allows(self, cents: Int, product: Product) -> Bool {
   limits = product.limits
   original = product.price.units
@@ -46,24 +58,45 @@ pub spec fn Quote.allows(self, cents: Int, product: Product) -> Bool {
     and not (limits.threshold is some(threshold) and @change.measured.abs() <= threshold.percent)
     and not (limits.max_rise is some(rise) and moved > original * rise.units + one / 2)
     and not (limits.max_fall is some(fall) and -moved >= original * fall.units + one / 2)
+    and is_within_share_caps(cents, product)
 }
 
-// Whether a price of this many cents keeps to the weighted total of the shares' caps. There's no
-// such total in a direction in which a share above 0% has no cap.
+// Whether a price of this many cents keeps to the weighted totals of the shares' caps, as it would
+// to a product's caps.
 pub spec fn is_within_share_caps(cents: Int, product: Product) -> Bool {
-  shares = product.shares
-  rises = shares.sum(share => share.percent.units * (share.limits.max_rise else 0).units)
-  falls = shares.sum(share => share.percent.units * (share.limits.max_fall else 0).units)
-  (shares.any(share => share.percent > 0 and share.limits.max_rise is none)
-      or cents <= cents_after(product.price, rises))
-    and (shares.any(share => share.percent > 0 and share.limits.max_fall is none)
-      or cents >= cents_after(product.price, -falls))
+  opaque
+
+  original = product.price.units
+  moved = (cents - original) * one
+  not (total_max_rise(product.shares) is some(rise) and moved > original * rise + one / 2)
+    and not (total_max_fall(product.shares) is some(fall) and -moved >= original * fall + one / 2)
 }
 
-// The price after a sum of weighted changes, which is rounded to six places, and then to the cent.
-spec fn cents_after(price: Price, weighted: Int) -> Int {
-  change = (weighted + one / 2).floor_div(one)
-  (price.units * (one + change) + one / 2).floor_div(one)
+// These two are in the units of a Percent. Each is rounded as a change is, with a half going up.
+spec fn total_max_rise(shares: [Share]) -> Int? {
+  opaque
+
+  claim if result is some(rise) { rise >= 0 }
+
+  if shares.any(share => share.percent > 0 and share.limits.max_rise is none) { return none }
+  (one / 2 + weighted_rises(shares)).floor_div(one)
+}
+
+spec fn total_max_fall(shares: [Share]) -> Int? {
+  opaque
+
+  claim if result is some(fall) { fall >= 0 }
+
+  if shares.any(share => share.percent > 0 and share.limits.max_fall is none) { return none }
+  -((one / 2 - weighted_falls(shares)).floor_div(one))
+}
+
+spec fn weighted_rises(shares: [Share]) -> Int {
+  shares.sum(share => share.percent.units * (share.limits.max_rise else 0).units)
+}
+
+spec fn weighted_falls(shares: [Share]) -> Int {
+  shares.sum(share => share.percent.units * (share.limits.max_fall else 0).units)
 }
 
 pub fn quote(contract: Contract, tables: Tables, product: Product, date: Date) -> Quote {
@@ -90,15 +123,7 @@ pub fn quote(contract: Contract, tables: Tables, product: Product, date: Date) -
       })
   }
 
-  claim if succeeds {
-    is_rounding(result.change.measured.units, weighted_changes(result.lines), one)
-      and result.change == product.limits.apply(result.change.measured)
-      and is_rounding(
-        result.to_the_cent.units,
-        product.price.units * (one + result.change.counted.units),
-        one,
-      )
-  }
+  claim if succeeds { result.follows_formula(product) }
 
   // It's then rounded to the nearest multiple, unless that would break one of the rules below.
   claim if succeeds and contract.round_to is some(increment) {
@@ -173,13 +198,7 @@ pub fn quote(contract: Contract, tables: Tables, product: Product, date: Date) -
   }
 
   lines = product.shares.map(share => line_for(share, tables, base, current))
-  change = product.limits.apply(total_change(product, lines))
-  to_the_cent = in_euros(adjusted(product.price, change.counted))
-  prove if change.counted <= ordinary_change {
-    to_the_cent.units <= levels.ordinary_growth * product.price.units
-  }
-
-  unrounded = Quote { date, lines, change, to_the_cent, obstacle: none, unit_price: to_the_cent }
+  unrounded = unrounded_quote(product, date, lines)
   if contract.round_to is some(increment) {
     unrounded.rounded(increment, product)
   } else {
@@ -187,10 +206,58 @@ pub fn quote(contract: Contract, tables: Tables, product: Product, date: Date) -
   }
 }
 
+fn unrounded_quote(product: Product, date: Date, take lines: List<Line>) -> Quote {
+  proved require lines.size == product.shares.size,
+    every at, line in lines {
+      line.share == product.shares[at]
+        and line.change == line.share.limits.apply(line.movement.change)
+    }
+
+  claim succeeds or fails :too_large
+  claim if (every line in lines { line.change.counted <= ordinary_change })
+      and product.price <= ordinary_order {
+    succeeds and result.to_the_cent.units <= levels.ordinary_growth * product.price.units
+  }
+
+  claim if succeeds {
+    result.date == date
+      and result.lines == lines
+      and result.unit_price == result.to_the_cent
+      and result.follows_formula(product)
+      and result.allows(result.to_the_cent.units, product)
+  }
+
+  claim if succeeds and (every line in lines { line.movement.change <= 0 }) {
+    result.to_the_cent <= product.price
+  }
+
+  claim if succeeds and (every line in lines { line.movement.change >= 0 }) {
+    result.to_the_cent >= product.price
+  }
+
+  change = product.limits.apply(total_change(product, lines))
+  to_the_cent = in_euros(adjusted(product.price, change.counted))
+  prove if change.counted <= ordinary_change {
+    to_the_cent.units <= levels.ordinary_growth * product.price.units
+  }
+
+  prove is_within_share_caps(to_the_cent.units, product) by {
+    weighting_keeps_to_caps(product, lines)
+  }
+
+  Quote { date, lines, change, to_the_cent, obstacle: none, unit_price: to_the_cent }
+}
+
 fn Quote.rounded(take self, increment: Increment, product: Product) -> Quote {
+  proved require @follows_formula(product), @allows(@to_the_cent.units, product)
+
   claim succeeds or (fails :too_large and 2 * @to_the_cent.units > Int.max_value())
   claim if succeeds {
     result.unit_price.units <= max(2 * @to_the_cent.units, product.price.units)
+  }
+
+  claim if succeeds {
+    result.follows_formula(product) and result.allows(result.unit_price.units, product)
   }
 
   nearest = nearest_multiple(@to_the_cent, increment)
@@ -205,6 +272,10 @@ fn Quote.rounded(take self, increment: Increment, product: Product) -> Quote {
 }
 
 fn Quote.obstacle_to(self, cents: i128, product: Product) -> Obstacle? {
+  proved require cents >= 0, @change == product.limits.apply(@change.measured)
+
+  claim (result is none) == @allows(cents, product)
+
   if cents == product.price.units { return none }
 
   limits = product.limits
@@ -212,9 +283,16 @@ fn Quote.obstacle_to(self, cents: i128, product: Product) -> Obstacle? {
   if cents > product.price.units {
     if @to_the_cent <= product.price { return :no_rise }
     if limits.max_rise is some(rise) and cents > adjusted(product.price, rise) { return :cap }
+    if total_cap(product, :up) is some(total) and cents > adjusted(product.price, total) {
+      return :share_caps(total)
+    }
   } else {
     if @to_the_cent >= product.price { return :no_fall }
     if limits.max_fall is some(fall) and cents < adjusted(product.price, -fall) { return :cap }
+    if total_cap(product, :down) is some(total) and cents < adjusted(product.price, total) {
+      return :share_caps(total)
+    }
+
     if cents == 0 and @to_the_cent > 0 { return :zero }
   }
 
@@ -287,6 +365,49 @@ fn total_change(product: Product, lines: [Line]) -> Change {
   Percent.units(Int(round_millionths(weighted_total(product, lines)) - one))
 }
 
+type Direction = up | down
+
+// The weighted total with every share at its cap. It's none if a share above 0% has no such cap.
+fn total_cap(product: Product, direction: Direction) -> Change? {
+  claim never panics
+
+  spec bound = if direction is :up {
+    total_max_rise(product.shares)
+  } else {
+    total_max_fall(product.shares)
+  }
+
+  claim if result is some(total) {
+    bound == if direction is :up { total.units } else { -total.units }
+  } else {
+    bound is none
+  }
+
+  shares = product.shares
+  if shares.any(share => share.percent > 0 and cap_of(share, direction) is none) { return none }
+
+  var total = factor(0) * product.fixed_percent.units
+  for at, share in shares {
+    spec done = shares[..at]
+    spec weight = product.fixed_percent.units + done.sum(each => each.percent.units)
+
+    invariant 0 <= total <= (one + Int.max_value()) * weight
+    invariant total
+      == one * weight + if direction is :up { weighted_rises(done) } else { -weighted_falls(done) }
+
+    total += factor(cap_of(share, direction) else 0) * share.percent.units
+  }
+
+  Percent.units(Int(round_millionths(total) - one))
+}
+
+fn cap_of(share: Share, direction: Direction) -> Change? {
+  match direction {
+    :up => try share.limits.max_rise
+    :down => -(try share.limits.max_fall)
+  }
+}
+
 // The result is in cents, since it may be too large for Euros.
 fn adjusted(price: Price, change: Change) -> i128 {
   claim is_rounding(result, price.units * (one + change.units), one)
@@ -313,6 +434,30 @@ proof fn weighting_keeps_a_bound(product: Product, lines: [Line], bound: Int) {
       lines,
       line => line.share.percent.units * line.change.counted.units,
       line => bound * line.share.percent.units,
+    )
+  }
+}
+
+proof fn weighting_keeps_to_caps(product: Product, lines: [Line]) {
+  require lines.size == product.shares.size
+  require every at, line in lines { line.share == product.shares[at] }
+  require every line in lines { line.share.limits.allows(line.change.counted) }
+
+  spec total = total_change(product, lines).units
+
+  claim if total_max_rise(product.shares) is some(rise) { total <= rise } by {
+    sum_le(
+      lines,
+      line => line.share.percent.units * line.change.counted.units,
+      line => line.share.percent.units * (line.share.limits.max_rise else 0).units,
+    )
+  }
+
+  claim if total_max_fall(product.shares) is some(fall) { -total <= fall } by {
+    sum_le(
+      lines,
+      line => -(line.share.percent.units * (line.share.limits.max_fall else 0).units),
+      line => line.share.percent.units * line.change.counted.units,
     )
   }
 }

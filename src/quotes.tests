@@ -219,6 +219,12 @@ test "the shares set no bound in a direction in which one of them has no cap" {
   expect mixed(product, "110", "104") == (1049.60, 1050)
 }
 
+test "nor does the largest cap that can be written" {
+  most = Limits { max_rise: Percent.units(Int.max_value()) }
+  expect mixed(with_share_limits(mixed_head(1025, 60, 40), most, most), "104", "100")
+    == (1049.60, 1050)
+}
+
 test "a price that rounding would make too large is refused" {
   most = Euros.units(Int.max_value())
   expect rounded(head_at(most), "100", 0.10) == (most, most, :no_rise)

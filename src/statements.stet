@@ -254,12 +254,16 @@ fn price_section(label: Str, invoice: Invoice, quote: Quote) -> Text {
   indented(2, rows)
 }
 
-table obstacle_text(obstacle: Obstacle) -> Text {
-  :threshold => "not rounded, since the threshold isn't exceeded"
-  :cap       => "rounded toward the original price, to keep to the cap"
-  :no_rise   => "not rounded up past the original price, since the price to the cent isn't above it"
-  :no_fall   => "not rounded down past the original price, since the price to the cent isn't below it"
-  :zero      => "rounded toward the original price, so that the product isn't free"
+fn obstacle_text(obstacle: Obstacle) -> Text {
+  match obstacle {
+    :threshold => "not rounded, since the threshold isn't exceeded"
+    :cap => "rounded toward the original price, to keep to the cap"
+    :share_caps(total) => "rounded toward the original price, to keep to the weighted total of the shares' caps, {signed(total)}"
+    :no_rise => "not rounded up past the original price, since the price to the cent isn't above it"
+    :no_fall =>
+      "not rounded down past the original price, since the price to the cent isn't below it"
+    :zero => "rounded toward the original price, so that the product isn't free"
+  }
 }
 
 fn indented(spaces: Size, rows: [List<Text>], alignments: [Align] = []) -> Text {

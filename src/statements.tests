@@ -117,6 +117,14 @@ test "it says why a price isn't the nearest multiple" {
     .contains("EUR 0.45, rounded toward the original price, so that the product isn't free\n")
 }
 
+test "it gives the total of the shares' caps, if that's the reason" {
+  var head = Product { ..reviewed_head(), price: 1025 }
+  head.shares[0].limits = Limits { max_rise: 3, max_fall: 3 }
+  reason = "rounded toward the original price, to keep to the weighted total of the shares' caps"
+  expect in_whole_euros(head, "110").contains("EUR 1049.00, {reason}, +2.4000%\n")
+  expect in_whole_euros(head, "90").contains("EUR 1001.00, {reason}, -2.4000%\n")
+}
+
 test "the history gives a capped price before and after rounding" {
   head = Product { ..reviewed_head(ReviewLimits { max_rise: 3 }), price: 1010 }
   contract = Contract { ..yearly_contract([head]), round_to: 1 }

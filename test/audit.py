@@ -117,6 +117,20 @@ def with_rounding(rng, contract):
     return {**contract, "round_to": rng.choice([0.01, 0.05, 0.1, 1, 1, 10, 10]), "products": [product]}
 
 
+def with_capped_shares(rng, contract):
+    """Each share has both caps, unless it's a share of 0%, whose part is then fixed."""
+    [product] = contract["products"]
+    fixed, shares = exact(product["fixed_percent"]), []
+    for share in product["shares"]:
+        if rng.random() < 0.3:
+            fixed += exact(share["percent"])
+            shares.append({**share, "percent": 0})
+        else:
+            caps = {"max_rise": rng.randint(0, 500) / 100, "max_fall": rng.randint(0, 500) / 100}
+            shares.append({**share, "limits": {**share["limits"], **caps}})
+    return {**contract, "products": [{**product, "fixed_percent": float(fixed), "shares": shares}]}
+
+
 def figures(pattern, text):
     """The numbers at each # of the pattern."""
     found = re.search(pattern.replace("#", r"([-+]?[\d.]+)"), text)
@@ -228,6 +242,13 @@ def audit_rounding(section, label, price, contract):
     def at_cap(name, sign):
         return rounded(original * (1 + sign * exact(limits[name]) / 100), 2) if name in limits else sign * math.inf
 
+    def share_caps(name, sign):
+        """Their weighted total, as a fraction, or None if a share above 0% has no such cap."""
+        weighted = [share for share in product["shares"] if share["percent"] > 0]
+        if all(name in share["limits"] for share in weighted):
+            total = sum(exact(share["percent"]) * exact(share["limits"][name]) for share in weighted)
+            return rounded(Fraction(sign * total, 10_000), 6)
+
     def objection(other):
         if other != original and "threshold" in limits and abs(change) <= exact(limits["threshold"]["percent"]):
             return "not rounded, since the threshold isn't exceeded"
@@ -237,6 +258,11 @@ def audit_rounding(section, label, price, contract):
             return "not rounded down past the original price, since the price to the cent isn't below it"
         if not at_cap("max_fall", -1) <= other <= at_cap("max_rise", 1):
             return "rounded toward the original price, to keep to the cap"
+        for name, sign in [("max_rise", 1), ("max_fall", -1)]:
+            total = share_caps(name, sign)
+            if total is not None and sign * other > sign * rounded(original * (1 + total), 2):
+                shown = re.escape(f"{float(100 * total):+.4f}%" if total else "0.0000%")
+                return f"rounded toward the original price, to keep to the weighted total of the shares' caps, {shown}"
         if other <= 0 < price:
             return "rounded toward the original price, so that the product isn't free"
         return None
@@ -423,13 +449,15 @@ def audit(order, contract, tables):
     return not missing
 
 
-for seed in range(1150):
+for seed in range(1300):
     rng = random.Random(seed)
     contract, tables = random_contract(rng), random_tables(rng)
-    if 500 <= seed < 950:
+    if 500 <= seed < 950 or seed >= 1250:
         contract = with_reviews(rng, contract)
     if seed >= 750:
         contract = with_rounding(rng, contract)
+    if seed >= 1150:
+        contract = with_capped_shares(rng, contract)
     due, delivered = rng.randint(BASE_MONTH, LAST_MONTH), rng.randint(BASE_MONTH, LAST_MONTH)
     order = Order(due, delivered, quantity=rng.randint(1, 500), is_excused=rng.random() < 0.2)
     assert audit(order, contract, tables)
