@@ -272,3 +272,52 @@ test "the second demo in whole euros" with scenarios {
       .contains("Invoice: 24 × EUR 1383.00 = EUR 33192.00\n")
   })
 }
+
+const head_contract: Str = """
+  \{"name": "Signals", "base_month": "2024-01", "lag_months": 2, "products": [
+    \{"id": "head", "price": 1000.00, "fixed_percent": 20, "shares": [
+      \{"percent": 80, "index": "wages", "base_year": 2020}
+    ]}
+  ]}
+  """
+
+fn price_head(on: Str, tables: Str) -> CommandResult {
+  write_file("c.json", head_contract)
+  write_file("i.csv", tables)
+  price("head {on}")
+}
+
+const ditto_sources: Str = """
+  index;base_year;month;value;source
+  wages;2020;2024-01;100;Statistik Austria
+  wages;2020;2025-11;120;"
+  wages;2020;2025-12;121;"
+  wages;2025;2025-11;100,4;Statistik Austria
+  wages;2025;2025-12;100,6;
+  wages;2025;2026-11;104;
+  """
+
+const ditto_indexes: Str = """
+  index,base_year,month,value
+  wages,2020,2024-01,100
+  wages,2020,2025-10,119
+  ",2020,2025-11,120
+  ",2020,2025-12,121
+  wages,2025,2025-10,100.1
+  wages,2025,2025-11,100.4
+  wages,2025,2025-12,100.6
+  wages,2025,2026-11,104
+  """
+
+test "ditto marks that would hide a row exit with 2" with scenarios {
+  with_demo(() => {
+    expect price_head("2027-01-08", ditto_sources.replace(`"`, "ditto")).stdout
+      .contains("Invoice: 1 × EUR 1200.72 = EUR 1200.72\n")
+
+    for (tables, line) in [(ditto_sources, 3), (ditto_indexes, 4)] {
+      outcome = price_head("2027-01-08", tables)
+      expect outcome.exit_code == 2 and outcome.stdout == ""
+      expect outcome.stderr.contains("line {line} ") and outcome.stderr.contains("quote")
+    }
+  })
+}
