@@ -194,3 +194,50 @@ test "a value with a decimal comma is read whole, or refused" (value: IndexValue
 
   expect tables == meant(value)
 }
+
+const three_months: List<Text> = ["2024-06", "2024-07", "2024-08"]
+
+// The cells of a header and three rows, with the columns in any order.
+fn shuffled_lines(separator: Str, extra_columns: Int) -> List<List<Text>> {
+  var columns = shuffled_columns(if separator == ";" { "103,9" } else { "103.9" })
+  for number in 0..extra_columns {
+    insert_anywhere(edit columns, Column { heading: "note {number}", cell: "final" })
+  }
+
+  headings = columns.map(column => column.heading)
+  [headings]
+    + three_months.map(month => columns.map(column => column.cell.replace("2024-06", month)))
+}
+
+// The tables that those lines are meant to give.
+fn three_rows() -> Tables {
+  tables_of(three_months.map(month => "wages,2020,{month},103.9\n").join(""))
+}
+
+fn joined(lines: [List<Text>], separator: Str) -> Text {
+  lines.map(cells => cells.join(separator)).join(sim.one_of(["\n", "\r\n"]))
+}
+
+fn add_stray_quote(edit cell: Text) { cell = sim.one_of(["\"", "\"{cell}", "{cell}\""]) }
+
+type Strays = down_one_column | two_anywhere
+
+test "stray quotes never hide a row" (strays: Strays) {
+  separator = each(Separation.all).separator
+  var lines = shuffled_lines(separator, if separator == "," { 0 } else { Sim.below(3) })
+  width = lines[0].size
+  match strays {
+    :down_one_column => {
+      column = Sim.below(width)
+      for edit cells in lines {
+        if Sim.below(2) == 0 { add_stray_quote(edit cells[column]) }
+      }
+    }
+    :two_anywhere => for _ in 0..2 {
+      add_stray_quote(edit lines[Sim.below(lines.size)][Sim.below(width)])
+    }
+  }
+
+  tables = Tables.from_csv(joined(lines, separator)) catch _ { return }
+  expect tables == three_rows()
+}
