@@ -36,6 +36,7 @@
 16. A rounded formula price is above the original only if the price to the cent is, and below it only
     if that is. So an index with a share of 0% never changes a price.
 17. Rounding never makes a product free: a price that's above zero to the cent stays above zero.
+18. A stray quote never hides a row of the tables.
 
 ## Other rules that a user would notice
 - The thresholds and caps in `limits` are measured from the contract's base month, and don't start

@@ -155,6 +155,11 @@ column, or use semicolons with decimal commas. `Tables.from_csv` fails with an `
 names the first one, and the command treats it as a bad file. The order above is the safest:
 in some others, a decimal comma can stand in for an `index` or `base_year` that its row leaves out.
 
+CSV reads all that's between two `"` as one cell, so ditto marks could hide a row. The tables are
+therefore refused if any cell or heading holds both a line break and three or more of their separators.
+A real note like that is refused too, since nobody can tell the two apart. `Tables.from_csv` fails with a
+`StrayQuote`, which has the line where that cell starts, and the command treats it as a bad file.
+
 A series is used up to its last month in the tables, and then the next base year's takes over. The
 two are linked in that month, so both need a value for it. There's one exception, for an old series
 that ends with the new base year and a new one that starts after it. The old series' mean over that
@@ -254,7 +259,8 @@ reviews if a product has review limits.
 **Only tested:** reading the JSON and the CSV, which missing value a refusal names, which obstacle a
 quote names, the printed calculation, the price list's CSV, and the command. That a value with a
 decimal comma is read whole or refused is tried with random values, column orders and extra columns,
-for each separator, in rows that have all four of their cells. Prices are compared with a plain model
+for each separator, in rows that have all four of their cells. That stray quotes hide no row is tried
+with any number down one column, and with two anywhere. Prices are compared with a plain model
 under random rebasing, with and without reviews and `round_to`. test/audit.py checks 1,300 printed
 calculations against rounded tables, 500 of them with reviews and 550 with `round_to`. It chooses the
 links itself, and then tries each again with a row missing. test/outside-caller.sh runs the example

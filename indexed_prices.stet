@@ -74,6 +74,7 @@ pub type Points = tables.Points
 pub type IndexValue = tables.IndexValue
 pub type Conflict = tables.Conflict
 pub type ExtraColumn = tables.ExtraColumn
+pub type StrayQuote = tables.StrayQuote
 
 // A delivery, and its invoice or refusal.
 pub type Delivery = invoices.Delivery

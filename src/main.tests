@@ -315,9 +315,12 @@ test "ditto marks that would hide a row exit with 2" with scenarios {
       .contains("Invoice: 1 × EUR 1200.72 = EUR 1200.72\n")
 
     for (tables, line) in [(ditto_sources, 3), (ditto_indexes, 4)] {
-      outcome = price_head("2027-01-08", tables)
-      expect outcome.exit_code == 2 and outcome.stdout == ""
-      expect outcome.stderr.contains("line {line} ") and outcome.stderr.contains("quote")
+      expect price_head("2027-01-08", tables) == stopped(
+        2,
+        "index tables: the quote on line {line} starts a cell with a line break and three or more "
+          + "separators, which could hide a row, so remove any ditto marks or stray quotes, or reword "
+          + "that cell",
+      )
     }
   })
 }

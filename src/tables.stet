@@ -168,12 +168,23 @@ ExtraColumn is Shown {
   }
 }
 
+// A cell that may have swallowed a row, and the line on which it starts.
+pub data StrayQuote { line: Int }
+
+StrayQuote is Shown {
+  fn text(self) -> Text {
+    "the quote on line {@line} starts a cell with a line break and three or more separators, "
+      + "which could hide a row, so remove any ditto marks or stray quotes, or reword that cell"
+  }
+}
+
 // Reads the columns index, base_year, month and value. A file that's separated by semicolons has
 // decimal commas, as an Austrian spreadsheet writes it. Other columns are refused in a file that's
 // separated by commas, and otherwise ignored.
 pub fn Tables.from_csv(text: Str) -> Tables
-    fails Conflict | ExtraColumn | csv.ParseError | csv.RecordError {
+    fails Conflict | ExtraColumn | StrayQuote | csv.ParseError | csv.RecordError {
   separator = separator_of(text)
+  refuse_stray_quotes(text, separator)
   if separator == ',' { refuse_extra_columns(headings_between_commas(text)) }
 
   decimal_mark: csv.DecimalMark = if separator == ';' { :comma } else { :point }
@@ -192,6 +203,22 @@ fn headings_between_commas(text: Str) -> List<Text> {
   var reader = csv.reader(text, ',')
   if not reader.next() { return [] }
   reader.row.map(heading => copy heading.trim())
+}
+
+// All that's between two ditto marks is one cell. If they're a row apart, that cell has a line
+// break and the three separators that every row has, and nobody can tell it from a note like that.
+fn refuse_stray_quotes(text: Str, separator: csv.Separator) {
+  if not text.has('"') { return }
+
+  // Text that isn't CSV is refused when its rows are read.
+  var reader = csv.reader(text, separator)
+  while (reader.next() catch _ { false }) {
+    for at, cell in reader.row {
+      if (cell.has('\n') or cell.has('\r')) and cell.bytes.count(byte => byte == separator) >= 3 {
+        fail StrayQuote { line: reader.line + reader.row[..at].sum(earlier => earlier.count("\n")) }
+      }
+    }
+  }
 }
 
 // Between commas, 103,9 is two cells. An extra column could take one of them, and the other would

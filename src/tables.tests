@@ -241,3 +241,30 @@ test "stray quotes never hide a row" (strays: Strays) {
   tables = Tables.from_csv(joined(lines, separator)) catch _ { return }
   expect tables == three_rows()
 }
+
+type ExtraCount = Int where 0 <= it <= 2
+
+fn line_of_stray_quote(text: Str) -> Int? {
+  _ = Tables.from_csv(text) catch StrayQuote(stray) { return stray.line }
+  none
+}
+
+test "any cell with a line break and three separators is refused, by its line" (extra: ExtraCount) {
+  separator = each(Separation.all).separator
+  cell = sim.one_of(["a;b\nc;d;e", ";;;\n", "\r\n;;;;", ";\r;;"]).replace(";", separator)
+  var lines = shuffled_lines(separator, extra)
+  row = Sim.below(lines.size)
+  lines[row][Sim.below(lines[0].size)] = "\"{cell}\""
+  expect line_of_stray_quote(joined(lines, separator)) == row + 1
+}
+
+test "that line counts blank lines, and the lines of the cells before it" {
+  text = "\nindex;base_year;month;value;a;b\n\nwages;2020;2024-06;103,9;\"1\n2\r\n3\";\";;;\n\""
+  expect Tables.from_csv(text) fails StrayQuote { line: 6 }
+}
+
+test "a note may have a line break or three separators, if it hasn't both" {
+  note = each("a;b\nc;d", "a;b;c;d;e", "a,b,c,d\ne")
+  text = "index;base_year;month;value;\"{note}\"\nwages;2020;2024-06;103,9;\"{note}\""
+  expect Tables.from_csv(text) == meant(103.9)
+}
