@@ -324,3 +324,35 @@ test "ditto marks that would hide a row exit with 2" with scenarios {
     }
   })
 }
+
+fn price_with_notes(headings: Str, cells: Str) -> CommandResult {
+  price_head(
+    "2025-01-15",
+    """
+      index;base_year;month;value;{headings}
+      wages;2020;2024-01;100,0;{cells}
+      wages;2020;2024-11;110,5;{cells}
+      """,
+  )
+}
+
+test "notes between semicolons don't get good tables refused" with scenarios {
+  with_demo(() => {
+    for (headings, cells) in [
+      ("note", "\"Statistik Austria, Wien\nfinal, checked\""),
+      ("note", "\"Statistik Austria; Wien\nfinal; checked\""),
+      ("source (office, title, table, row, page, date)", ""),
+      ("note;note", ";"),
+    ] {
+      expect price_with_notes(headings, cells).stdout
+        .contains("Invoice: 1 × EUR 1084.00 = EUR 1084.00\n")
+    }
+  })
+}
+
+test "a second column of values exits with 2" with scenarios {
+  with_demo(() => {
+    expect price_with_notes("value", "100")
+      == stopped(2, "index tables: two columns have the same name, on line 1")
+  })
+}
