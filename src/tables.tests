@@ -268,3 +268,55 @@ test "a note may have a line break or three separators, if it hasn't both" {
   text = "index;base_year;month;value;\"{note}\"\nwages;2020;2024-06;103,9;\"{note}\""
   expect Tables.from_csv(text) == meant(103.9)
 }
+
+// What an extra column's heading and cells are made of.
+table Piece        | text: Str {
+  word             | "note"
+  space            | " "
+  comma            | ","
+  commas           | "a, b, c, d, e, f"
+  semicolon        | ";"
+  tab              | "\t"
+  bar              | "|"
+  quote            | "\""
+  line_feed        | "\n"
+  windows_break    | "\r\n"
+  header_in_commas | ",index,base_year,month,value,"
+  header_in_semis  | ";index;base_year;month;value;"
+  header_in_tabs   | "\tindex\tbase_year\tmonth\tvalue\t"
+  header_in_bars   | "|index|base_year|month|value|"
+}
+
+type Note = List<Piece> where it.size <= 4
+
+// It has a heading, a cell in each of the three rows, and one in a row that's otherwise empty.
+type NoteColumn = [Note; 5]
+
+test "extra columns are ignored whatever they hold, unless that could hide a row" (
+  extra: List<NoteColumn>,
+  is_repeated: Bool,
+) {
+  separator: csv.Separator = each(';', '\t', '|')
+  var lines = shuffled_lines("{Char(separator)}", 0) + [List.filled(4, Text())]
+  var could_hide_a_row = false
+  for column in extra.first_items(2) {
+    notes = column.map(note => note.map(piece => piece.text).join(""))
+    if notes.any(note => note.has('\n') and note.split(separator).count() > 3) {
+      could_hide_a_row = true
+    }
+
+    for _ in 0..if is_repeated { 2 } else { 1 } {
+      at = Sim.below(lines[0].size + 1)
+      for line, note in notes { lines[line].insert(at, note) }
+    }
+  }
+
+  var writer = csv.Writer.for_programs(separator)
+  for cells in lines { writer.write_row(cells) }
+  text = writer.take_text()
+  if could_hide_a_row {
+    expect Tables.from_csv(text) fails StrayQuote { .. }
+  } else {
+    expect Tables.from_csv(text) == three_rows()
+  }
+}
