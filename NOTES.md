@@ -70,6 +70,7 @@
 - The price list's lines end in LF. Its ids are written unaltered, even one such as `=1+1` that a
   spreadsheet would take for a formula.
 - Between commas, a misspelled or repeated heading counts as an extra column.
+- A row whose four cells are all empty is skipped, even if it has a note in an extra column.
 - A row of the tables may be repeated, but two different values for one month are refused.
 - A series that ends no later than its predecessor is passed over.
 - A series older than the one that the contract names is never used.

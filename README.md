@@ -150,6 +150,10 @@ They're CSV with the columns `index`, `base_year`, `month` and `value`, in any o
 | semicolons | `103,9` | ignored |
 | tabs or bars | `103.9` | ignored |
 
+The separator is the one that splits the header into those four columns, and none of them may be repeated.
+An ignored column may have any heading and hold anything, except broken quoting or a cell that could
+hide a row, as below.
+
 Between commas, `103,9` is two cells, and an extra column could hide one of them. So remove that
 column, or use semicolons with decimal commas. `Tables.from_csv` fails with an `ExtraColumn`, which
 names the first one, and the command treats it as a bad file. The order above is the safest:
@@ -260,7 +264,8 @@ reviews if a product has review limits.
 quote names, the printed calculation, the price list's CSV, and the command. That a value with a
 decimal comma is read whole or refused is tried with random values, column orders and extra columns,
 for each separator, in rows that have all four of their cells. That stray quotes hide no row is tried
-with any number down one column, and with two anywhere. Prices are compared with a plain model
+with any number down one column, and with two anywhere. That extra columns are ignored is tried with
+random headings and notes. Prices are compared with a plain model
 under random rebasing, with and without reviews and `round_to`. test/audit.py checks 1,300 printed
 calculations against rounded tables, 500 of them with reviews and 550 with `round_to`. It chooses the
 links itself, and then tries each again with a row missing. test/outside-caller.sh runs the example

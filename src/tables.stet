@@ -1,5 +1,6 @@
 // The published index values. An index has one series for each base year that it has had.
 import csv
+import system
 import time { Year, YearMonth }
 import ./contracts { Name }
 
@@ -183,26 +184,94 @@ StrayQuote is Shown {
 // separated by commas, and otherwise ignored.
 pub fn Tables.from_csv(text: Str) -> Tables
     fails Conflict | ExtraColumn | StrayQuote | csv.ParseError | csv.RecordError {
-  separator = separator_of(text)
+  Tables.of(read_rows(text, separator_of(text)))
+}
+
+const separators: List<csv.Separator> = [',', ';', '\t', '|']
+
+// It's the one that splits the header into the four columns, since notes can mislead a guess. If
+// there's none, the guess only decides how the refusal is worded.
+fn separator_of(text: Str) -> csv.Separator {
+  possible =
+    separators.filter(separator => header_of(text, separator).is_complete() catch _ { false })
+
+  // An extra heading may itself list the four between other separators, and then the rows decide.
+  if possible.size > 1
+      and possible.first_where(separator => fits_rows(text, separator)) is some(fitting) {
+    return fitting
+  }
+
+  possible.first() else csv.guess_separator(text)
+}
+
+fn fits_rows(text: Str, separator: csv.Separator) -> Bool {
+  _ = read_rows(text, separator) catch e { return e is StrayQuote(_) }
+  true
+}
+
+data Header { line: Size, headings: List<Text> }
+
+const padding = ascii_set(" \t")
+
+fn header_of(text: Str, separator: csv.Separator) -> Header {
+  var reader = csv.reader(text, separator)
+  if not reader.next() { return Header { line: 1, headings: [] } }
+  Header {
+    line: reader.line,
+    headings: reader.row.map(heading => copy heading.trim_chars(padding)),
+  }
+}
+
+fn Header.is_complete(self) -> Bool { csv.column_names<Row>().all(name => @headings.has(name)) }
+
+fn read_rows(text: Str, separator: csv.Separator) -> List<Row> {
   refuse_stray_quotes(text, separator)
-  if separator == ',' { refuse_extra_columns(headings_between_commas(text)) }
+  header = header_of(text, separator)
+  if separator == ',' { refuse_extra_columns(header.headings) }
 
   decimal_mark: csv.DecimalMark = if separator == ';' { :comma } else { :point }
-  Tables.of(csv.decode<Row>(text, separator, csv.RecordOptions { trim_cells: true, decimal_mark }))
+  records = csv.RecordOptions { trim_cells: true, decimal_mark }
+
+  // This fails, and names the column that's missing.
+  if not header.is_complete() { return csv.decode<Row>(text, separator, records) }
+
+  // The rest is read by lines, since `csv.decode` would judge the extra columns too.
+  columns = needed_columns(header)
+  var rows = List<Row>()
+  var reader = csv.named_line_reader_with(csv.Options {
+    separator,
+    header_rules: csv.HeaderRules { duplicate_names: :first },
+    max_row_bytes: system.no_limit,
+  })
+
+  for line in text.split_inclusive('\n') {
+    match reader.add_line(line) {
+      // A spreadsheet saves its empty rows too, and they stay empty whatever an extra column holds.
+      :row => if not columns.all(at => reader.row[at].trim_chars(padding).is_empty()) {
+        rows.push(reader.decode<Row>(records))
+      }
+      :invalid(kind) => fail csv.ParseError { line: reader.error_line(), kind }
+      :need_input => {}
+    }
+  }
+
+  if reader.end() is :invalid(kind) { fail csv.ParseError { line: reader.error_line(), kind } }
+  rows
 }
 
-// A header with all four columns between commas settles it, since notes in the rows can mislead the
-// guess. One that can't be split at commas may just have quotes around another separator.
-fn separator_of(text: Str) -> csv.Separator {
-  headings = headings_between_commas(text) catch _ { [] }
-  if csv.column_names<Row>().all(name => headings.has(name)) { return ',' }
-  csv.guess_separator(text)
-}
+// Where the four columns are. Any other heading may be repeated, but theirs may not.
+fn needed_columns(header: Header) -> List<Int> {
+  needed = csv.column_names<Row>()
+  var columns = List<Int>()
+  for at, heading in header.headings {
+    if needed.has(heading) { columns.push(at) }
+  }
 
-fn headings_between_commas(text: Str) -> List<Text> {
-  var reader = csv.reader(text, ',')
-  if not reader.next() { return [] }
-  reader.row.map(heading => copy heading.trim())
+  if columns.size > needed.size {
+    fail csv.ParseError { line: header.line, kind: :duplicate_column }
+  }
+
+  columns
 }
 
 // All that's between two ditto marks is one cell. If they're a row apart, that cell has a line

@@ -320,3 +320,31 @@ test "extra columns are ignored whatever they hold, unless that could hide a row
     expect Tables.from_csv(text) == three_rows()
   }
 }
+
+test "one of the four headings can't be repeated, even with spaces around it" {
+  text = "\nindex;base_year;month;value;{each("index", "base_year", " month", "\"value \"")}"
+  expect Tables.from_csv(text.replace(";", each(";", "\t", "|"))) fails csv.ParseError {
+    line: 2,
+    kind: :duplicate_column,
+  }
+}
+
+test "an empty row is skipped, even with a note, but one that's partly filled in is refused" {
+  text =
+    "index;base_year;month;value;note\n;;;;\nwages;2020;2024-06;103,9;\n; ;;;Source: the office\n"
+  expect Tables.from_csv(text) == meant(103.9)
+  expect Tables.from_csv(text + each("wages;;;;", ";;;104;")) fails csv.RecordError { line: 5, .. }
+}
+
+test "broken quoting is refused in an extra column too" {
+  text = "index;base_year;month;value;note\nwages;2020;2024-06;103,9;"
+  expect Tables.from_csv(text + each(`"open`, `5" pipe`, `"a" b`)) fails csv.ParseError {
+    line: 2,
+    ..,
+  }
+}
+
+test "a note may be of any length" {
+  text = "index;base_year;month;value;note\nwages;2020;2024-06;103,9;" + "x".repeat(1_100_000)
+  expect Tables.from_csv(text) == meant(103.9)
+}
