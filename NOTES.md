@@ -1,14 +1,15 @@
 # Notes
 
 ## Open questions for the owner
-- **May rounding to `round_to` override rules 2, 5, 9, 10 or 12?** The ticket asks for the nearest
-  multiple and doesn't name them, so they're kept. Where the nearest multiple would break one, the
-  price is rounded back toward where it started, and no further. With a `round_to` of 1:
-  - EUR 1234.50 stays 1234.50, and not 1235.00, if its indexes are unchanged or within a threshold.
-  - EUR 1010.00 capped at 5%, by `limits` or `review_limits`, becomes 1060.00, and not 1061.00.
-  - EUR 1234.60 that falls to 1234.55 stays 1234.60, and doesn't rise to 1235.00.
-- **Should a price be able to move if a review's cap comes to less than `round_to`?** Each review
-  counts from the rounded price, so EUR 10.00 with a `max_rise` of 3 and a `round_to` of 1 never rises.
+- **Should the rule on stray quotes count a whole row's separators, and not just one cell's?** With two
+  extra columns, four ditto marks in different columns can still hide a row, against rule 18. These two
+  lines are read as one row with two notes, neither of which has both a line break and three separators:
+
+      wages;2020;2025-11;120;";final
+      ";";2025-12;121;office;"
+
+  Counting by rows would refuse them, but also real notes that are to be ignored. So it's left as the
+  one simple rule that was asked for.
 
 ## Rules that must always hold
 1. A product's fixed share and indexed shares total exactly 100%.
@@ -36,7 +37,10 @@
 16. A rounded formula price is above the original only if the price to the cent is, and below it only
     if that is. So an index with a share of 0% never changes a price.
 17. Rounding never makes a product free: a price that's above zero to the cent stays above zero.
-18. A stray quote never hides a row of the tables.
+18. A stray quote never hides a row of the tables. The open question above has the known exception.
+19. Rounding never overrides rules 2, 5, 9, 10 or 12, so it never takes a price past what the contract's
+    caps allow.
+20. A review's cap wins even if it comes to less than `round_to`, so that a round price can't move.
 
 ## Other rules that a user would notice
 - The thresholds and caps in `limits` are measured from the contract's base month, and don't start

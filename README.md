@@ -163,6 +163,8 @@ CSV reads all that's between two `"` as one cell, so ditto marks could hide a ro
 therefore refused if any cell or heading holds both a line break and three or more of their separators.
 A real note like that is refused too, since nobody can tell the two apart. `Tables.from_csv` fails with a
 `StrayQuote`, which has the line where that cell starts, and the command treats it as a bad file.
+Each cell is judged by itself, so marks in several different columns can still pass for two notes:
+[NOTES.md](NOTES.md) has an example.
 
 A series is used up to its last month in the tables, and then the next base year's takes over. The
 two are linked in that month, so both need a value for it. There's one exception, for an old series
