@@ -140,6 +140,9 @@ pub fn invoice(contract: Contract, tables: Tables, delivery: Delivery) -> Invoic
   var unit_price = as_delivered.unit_price
   if as_due is some(on_time) { unit_price = min(unit_price, on_time.unit_price) }
 
+  // An ordinary order is of an ordinary product, since its quantity is at least 1.
+  prove product.price.units <= product.price.units * delivery.quantity
+
   // An ordinary order's total grows no more than its unit price does.
   prove if unit_price.units <= ordinary_factor(contract) * product.price.units {
     unit_price.units * delivery.quantity

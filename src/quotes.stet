@@ -446,6 +446,7 @@ proof fn weighting_keeps_to_caps(product: Product, lines: [Line]) {
   spec total = total_change(product, lines).units
 
   claim if total_max_rise(product.shares) is some(rise) { total <= rise } by {
+    // Each share's part of the total is at most its cap's part.
     sum_le(
       lines,
       line => line.share.percent.units * line.change.counted.units,
@@ -454,6 +455,7 @@ proof fn weighting_keeps_to_caps(product: Product, lines: [Line]) {
   }
 
   claim if total_max_fall(product.shares) is some(fall) { -total <= fall } by {
+    // And it's at least that part, for a cap on its fall.
     sum_le(
       lines,
       line => -(line.share.percent.units * (line.share.limits.max_fall else 0).units),

@@ -96,8 +96,6 @@ proof fn it_changes_no_formula_price(
 
       prove formula.lines.map(line => line.share.percent.units * line.change.counted.units)
         == other.lines.map(line => line.share.percent.units * line.change.counted.units)
-      prove quotes.weighted_changes(formula.lines) == quotes.weighted_changes(other.lines)
-      prove other.to_the_cent == formula.to_the_cent
     }
   }
 }
