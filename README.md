@@ -263,12 +263,11 @@ contract's products having different ids, its first review coming after its base
 reviews if a product has review limits.
 
 **Only tested:** reading the JSON and the CSV, which missing value a refusal names, which obstacle a
-quote names, the printed calculation, the price list's CSV, and the command. That a value with a
-decimal comma is read whole or refused is tried with random values, column orders and extra columns,
-for each separator, in rows that have all four of their cells. That stray quotes hide no row is tried
-with any number down one column, and with two anywhere. That extra columns are ignored is tried with
-random headings and notes. Prices are compared with a plain model
-under random rebasing, with and without reviews and `round_to`. test/audit.py checks 1,300 printed
-calculations against rounded tables, 500 of them with reviews and 550 with `round_to`. It chooses the
-links itself, and then tries each again with a row missing. test/outside-caller.sh runs the example
-above in a project of its own.
+quote names, the printed calculation, the price list's CSV, and the command. That a value with a decimal
+comma is read whole or refused is tried with random values, column orders and extra columns, for each
+separator, in rows that have all four of their cells. That stray quotes hide no row is tried with any
+number down one column, and with two anywhere. That extra columns are ignored is tried with random
+headings and notes. Prices are compared with a plain model under random rebasing, with and without
+reviews and `round_to`. test/audit.py checks 1,300 printed calculations against rounded tables, 500 of
+them with reviews and 550 with `round_to`. It chooses the links itself, and then tries each again with a
+row missing. test/outside-caller.sh runs the example above in a project of its own.
