@@ -109,8 +109,9 @@ A price needs the index values of every review up to its date, with their links,
 keep the old rows in the tables.
 
 A review's price isn't final. Every review is worked out from the tables passed in, so a corrected
-value corrects the prices, even those on a list that was already sent. Where a city has agreed that a
-price is final, keep the value as first published in that contract's tables.
+value corrects the prices, even those on a list that was already sent. Keeping the values as first
+published doesn't prevent that, since an added row can move a [link](#links-between-base-years). To get
+the same price again, keep the very tables that it was worked out from.
 
 ### Rounding
 
@@ -163,15 +164,37 @@ CSV reads all that's between two `"` as one cell, so ditto marks could hide a ro
 therefore refused if any cell or heading holds both a line break and three or more of their separators.
 A real note like that is refused too, since nobody can tell the two apart. `Tables.from_csv` fails with a
 `StrayQuote`, which has the line where that cell starts, and the command treats it as a bad file.
-Each cell is judged by itself, so marks in several different columns can still pass for two notes:
-[NOTES.md](NOTES.md) has an example.
 
-A series is used up to its last month in the tables, and then the next base year's takes over. The
-two are linked in that month, so both need a value for it. There's one exception, for an old series
-that ends with the new base year and a new one that starts after it. The old series' mean over that
-year then stands for 100, so those twelve months have to be in the tables. Any drift between the
-two series within that year then counts in January, as a price movement. A month in common avoids
-this: add the new series' value for that year's December.
+A row may be repeated, but two different values for one month of a series are refused.
+
+### Links between base years
+
+A share starts on the series that the contract names, and never uses an older one. A series is used up
+to its last month in the tables, and then the next base year's takes over. The two are linked in that
+month, so both need a value for it.
+
+There's one exception, for an old series that ends with the new base year and a new one that starts
+after it. The old series' mean over that year then stands for 100, so those twelve months have to be
+in the tables. Any drift between the two series within that year then counts in January, as a price
+movement. A month in common avoids this: add the new series' value for that year's December.
+
+Adding later months to an old series, earlier ones to a new series, or a series in between can move a
+link, and so change a price that was already worked out. So keep the tables that an invoice used.
+
+## Slips that aren't caught
+
+Some slips look like good input, and get a price with no warning:
+
+- The file of tables is cut off inside its last value.
+- An index is misspelled in a row that a link rests on, so the link moves.
+- A value is filed under the wrong base year.
+- `103;9` is typed for `103,9` in a row that leaves out its note, so the 9 passes for the note.
+- A field inside `limits` is `null`, which means no limit.
+- There are ditto marks in several columns. Each cell is judged by itself, so these two rows pass for
+  one row with two notes:
+
+      wages;2020;2025-11;120;";final
+      ";";2025-12;121;office;"
 
 ## What's proved, and what's tested
 
