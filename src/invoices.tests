@@ -2,13 +2,10 @@ import ./contracts { Product, Share }
 import ./coverage { formula_days, has_ordinary_indexes, is_complete }
 import ./limits { Limits }
 import ./samples {
-  contract_for, date, market, month, novembers, reviewed_head, signal_head, tables_with, wage_chain,
-  wages, yearly_contract,
+  contract_for, date, demo_contract, demo_indexes, market, month, novembers, signal_head,
+  tables_with, wage_chain, wage_head, wages, yearly_contract,
 }
 import ./steps { ReviewLimits }
-
-const demo_contract: Str = embed "../demo/contract.json"
-const demo_indexes: Str = embed "../demo/indexes.csv"
 
 fn heads(due: Str, delivered: Str) -> Delivery {
   Delivery { product_id: "head", quantity: 3, due: date(due), delivered: date(delivered) }
@@ -72,7 +69,11 @@ test "a late order may have a total where the dearer on-time one would overflow"
 }
 
 fn reviewed(limits: ReviewLimits, values: Str, delivery: Delivery) -> Invoice {
-  invoice(yearly_contract([reviewed_head(limits)]), tables_with([novembers(values)]), delivery)
+  invoice(
+    yearly_contract([wage_head(review_limits: limits)]),
+    tables_with([novembers(values)]),
+    delivery,
+  )
 }
 
 test "a late supplier gets the lower of the two prices in force" {
@@ -84,7 +85,7 @@ test "a late supplier gets the lower of the two prices in force" {
 }
 
 test "a late delivery's total is its rounded unit price times the quantity" {
-  contract = Contract { ..yearly_contract([reviewed_head()]), round_to: 1 }
+  contract = yearly_contract([wage_head()], round_to: 1)
   published = tables_with([novembers("104.3 105.1")])
   late = Delivery { ..heads("2025-12-20", "2026-01-08"), quantity: 24 }
   expect invoice(contract, published, late).total == 24_816
@@ -125,7 +126,7 @@ test "the demo's data counts as complete and ordinary, until its tables end" {
 }
 
 test "under reviews, a date rests on each review so far, and takes the indexes as of the latest" {
-  contract = yearly_contract([reviewed_head()])
+  contract = yearly_contract([wage_head()])
   head = contract.products[0]
   published = tables_with([novembers("110 100")])
   claim formula_days(contract, date("2026-12-31")) == [date("2025-01-01"), date("2026-01-01")]

@@ -1,12 +1,8 @@
 // These tests run the real main on a simulated machine.
 import server/scenarios { CommandResult, run_command, write_file }
-
-const demo_contract: Str = embed "../demo/contract.json"
-const demo_indexes: Str = embed "../demo/indexes.csv"
-const demo_statement: Str = embed "../demo/late-delivery.txt"
-const reviewed_contract: Str = embed "../demo/reviews/contract.json"
-const reviewed_indexes: Str = embed "../demo/reviews/indexes.csv"
-const reviewed_prices: Str = embed "../demo/reviews/price-list.csv"
+import ./samples {
+  demo_contract, demo_indexes, demo_statement, reviewed_contract, reviewed_indexes, reviewed_prices,
+}
 
 fn with_demo(scene: fn()) {
   scenarios.run(

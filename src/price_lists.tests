@@ -1,5 +1,5 @@
 import ./contracts { Share }
-import ./samples { date, novembers, reviewed_head, rounded_contract, tables_with, yearly_contract }
+import ./samples { date, novembers, tables_with, unreviewed_contract, wage_head, yearly_contract }
 import ./steps { ReviewLimits }
 
 fn pole(index: Str, review_limits: ReviewLimits?) -> Product {
@@ -14,23 +14,25 @@ fn listed(contract: Contract, on: Str) -> Text {
 const capped = ReviewLimits { max_rise: 3 }
 
 test "the list has each product's price in force" {
-  expect listed(yearly_contract([reviewed_head(capped), pole("wages", capped)]), "2025-03-01")
-    == "product;original_price;price\nhead;1000,00;1030,00\npole;1234,50;1271,54\n"
+  expect listed(
+    yearly_contract([wage_head(review_limits: capped), pole("wages", capped)]),
+    "2025-03-01",
+  ) == "product;original_price;price\nhead;1000,00;1030,00\npole;1234,50;1271,54\n"
 }
 
 test "without reviews, it has the day's prices, in the contract's order" {
-  contract = Contract { ..yearly_contract([pole("wages", none), reviewed_head()]), reviews: none }
+  contract = unreviewed_contract([pole("wages", none), wage_head()])
   expect listed(contract, "2025-01-15")
     == "product;original_price;price\npole;1234,50;1357,95\nhead;1000,00;1080,00\n"
 }
 
 test "with round_to, it has the rounded prices, still with two places" {
-  expect listed(rounded_contract(1, [reviewed_head(), pole("wages", none)]), "2025-01-15")
+  expect listed(unreviewed_contract([wage_head(), pole("wages", none)], round_to: 1), "2025-01-15")
     == "product;original_price;price\nhead;1000,00;1080,00\npole;1234,50;1358,00\n"
 }
 
 test "one product with no price refuses the list" {
-  contract = yearly_contract([reviewed_head(capped), pole("metals", capped)])
+  contract = yearly_contract([wage_head(review_limits: capped), pole("metals", capped)])
   expect listed(contract, "2025-03-01") fails UnpricedProduct {
     product_id: "pole",
     reason: :unknown_series("metals", 2020),

@@ -1,12 +1,9 @@
-import ./samples { date, month, novembers, reviewed_head, tables_with, yearly_contract }
+import ./samples {
+  date, month, novembers, tables_with, unreviewed_contract, wage_head, yearly_contract,
+}
 
 fn head_on(day: Str, rows: Str) -> PriceInForce {
-  price_in_force(
-    yearly_contract([reviewed_head()]),
-    tables_with([rows]),
-    reviewed_head(),
-    date(day),
-  )
+  price_in_force(yearly_contract([wage_head()]), tables_with([rows]), wage_head(), date(day))
 }
 
 test "until the first review it's the original price, which needs no index values" {
@@ -15,8 +12,8 @@ test "until the first review it's the original price, which needs no index value
 }
 
 test "that price isn't rounded" {
-  head = Product { ..reviewed_head(), price: 1234.50 }
-  contract = Contract { ..yearly_contract([head]), round_to: 1 }
+  head = wage_head(1234.50)
+  contract = yearly_contract([head], round_to: 1)
   expect price_in_force(contract, tables_with([]), head, date("2024-12-31")).unit_price == 1234.50
 }
 
@@ -38,9 +35,9 @@ test "the next review needs its own values" {
 }
 
 test "without reviews, it's the day's formula price" {
-  contract = Contract { ..yearly_contract([reviewed_head()]), reviews: none }
+  contract = unreviewed_contract([wage_head()])
   published = tables_with([novembers("105")])
-  price = price_in_force(contract, published, reviewed_head(), date("2025-01-15"))
+  price = price_in_force(contract, published, wage_head(), date("2025-01-15"))
   expect price.unit_price == 1040
-  expect price.basis == :formula(quote(contract, published, reviewed_head(), date("2025-01-15")))
+  expect price.basis == :formula(quote(contract, published, wage_head(), date("2025-01-15")))
 }

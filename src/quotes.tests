@@ -1,7 +1,7 @@
 import ./limits { Limits, Threshold }
 import ./samples {
-  contract_for, date, market, mixed_head, november_market, novembers, reviewed_head,
-  rounded_contract, rows, signal_head, tables_with, wages,
+  contract_for, date, market, november_market, rows, signal_head, tables_with, unreviewed_contract,
+  wage_head, wages,
 }
 
 fn february_price(product: Product, tables: Tables) -> Price {
@@ -76,34 +76,35 @@ test "a price that outgrows its type is refused" {
 }
 
 // The price to the cent, the rounded price, and what kept that from the nearest multiple.
-fn rounded(product: Product, november: Str, round_to: Increment? = 1) -> (Price, Price, Obstacle?) {
-  published = tables_with([novembers(november)])
-  found = quote(rounded_contract(round_to, [product]), published, product, date("2025-01-15"))
+fn rounded(
+  product: Product,
+  wages_in_november: Str,
+  metals: Str = "100",
+  round_to: Increment? = 1,
+) -> (Price, Price, Obstacle?) {
+  published = november_market(wages_in_november, metals)
+  found = quote(unreviewed_contract([product], round_to), published, product, date("2025-01-15"))
   (found.to_the_cent, found.unit_price, found.obstacle)
 }
 
-fn head_at(price: Price, limits: Limits = Limits {}) -> Product {
-  Product { ..reviewed_head(), price, limits }
-}
-
 test "the price is rounded to the nearest multiple of round_to" {
-  expect rounded(head_at(1000), "104.33", none) == (1034.64, 1034.64, none)
-  expect rounded(head_at(1000), "104.33", 0.01) == (1034.64, 1034.64, none)
-  expect rounded(head_at(1000), "104.33", 0.05) == (1034.64, 1034.65, none)
-  expect rounded(head_at(1000), "104.33", 0.10) == (1034.64, 1034.60, none)
-  expect rounded(head_at(1000), "104.33", 1) == (1034.64, 1035, none)
-  expect rounded(head_at(1000), "104.33", 10) == (1034.64, 1030, none)
+  expect rounded(wage_head(1000), "104.33", round_to: none) == (1034.64, 1034.64, none)
+  expect rounded(wage_head(1000), "104.33", round_to: 0.01) == (1034.64, 1034.64, none)
+  expect rounded(wage_head(1000), "104.33", round_to: 0.05) == (1034.64, 1034.65, none)
+  expect rounded(wage_head(1000), "104.33", round_to: 0.10) == (1034.64, 1034.60, none)
+  expect rounded(wage_head(1000), "104.33", round_to: 1) == (1034.64, 1035, none)
+  expect rounded(wage_head(1000), "104.33", round_to: 10) == (1034.64, 1030, none)
 }
 
 test "it's rounded to the cent first, and a half goes up both times" {
-  expect rounded(head_at(1000), "105.0619") == (1040.50, 1041, none)
-  expect rounded(head_at(1000), "105.06") == (1040.48, 1040, none)
-  expect rounded(head_at(1000), "95.5625") == (964.50, 965, none)
+  expect rounded(wage_head(1000), "105.0619") == (1040.50, 1041, none)
+  expect rounded(wage_head(1000), "105.06") == (1040.48, 1040, none)
+  expect rounded(wage_head(1000), "95.5625") == (964.50, 965, none)
 }
 
 test "unchanged indexes return the original price, though it isn't round" {
-  expect rounded(head_at(1234.50), "100") == (1234.50, 1234.50, :no_rise)
-  expect rounded(head_at(1234.49), "100") == (1234.49, 1234.49, :no_fall)
+  expect rounded(wage_head(1234.50), "100") == (1234.50, 1234.50, :no_rise)
+  expect rounded(wage_head(1234.49), "100") == (1234.49, 1234.49, :no_fall)
 
   fixed = Product { id: "pole", price: 80.50, fixed_percent: 100, shares: [] }
   expect rounded(fixed, "110") == (80.50, 80.50, :no_rise)
@@ -111,68 +112,72 @@ test "unchanged indexes return the original price, though it isn't round" {
 
 test "rounding doesn't move a price within its threshold, or within its index's" {
   limits = Limits { threshold: Threshold { percent: 2, counts: :whole } }
-  expect rounded(head_at(1234.50, limits), "102.5") == (1234.50, 1234.50, :threshold)
-  expect rounded(head_at(1234.50, limits), "102.6") == (1260.18, 1260, none)
+  expect rounded(wage_head(1234.50, limits: limits), "102.5") == (1234.50, 1234.50, :threshold)
+  expect rounded(wage_head(1234.50, limits: limits), "102.6") == (1260.18, 1260, none)
 
-  var product = head_at(1234.50)
+  var product = wage_head(1234.50)
   product.shares[0].limits = limits
   expect rounded(product, "102") == (1234.50, 1234.50, :no_rise)
 }
 
 test "rounding doesn't take a price past its cap, whether or not the cap was reached" {
-  product = head_at(1010, Limits { max_rise: 5.04, max_fall: 6 })
+  product = wage_head(1010, limits: Limits { max_rise: 5.04, max_fall: 6 })
   expect rounded(product, "120") == (1060.90, 1060, :cap)
   expect rounded(product, "106.25") == (1060.50, 1060, :cap)
   expect rounded(product, "80") == (949.40, 950, :cap)
-  expect rounded(head_at(10.20, Limits { max_rise: 5 }), "120") == (10.71, 10.20, :cap)
+  expect rounded(wage_head(10.20, limits: Limits { max_rise: 5 }), "120") == (10.71, 10.20, :cap)
 }
 
 test "it may take it up to the cap, to the nearest cent" {
-  expect rounded(head_at(10.05, Limits { max_rise: 10 }), "112.4", 0.02) == (11.05, 11.06, none)
+  expect rounded(wage_head(10.05, limits: Limits { max_rise: 10 }), "112.4", round_to: 0.02)
+    == (11.05, 11.06, none)
 }
 
 test "rounding doesn't move a price against all of its indexes" {
-  expect rounded(head_at(1234.60), "99.995") == (1234.55, 1234.60, :no_rise)
-  expect rounded(head_at(1234.40), "100.005") == (1234.45, 1234.40, :no_fall)
-  expect rounded(head_at(1234.60), "100.005") == (1234.65, 1235, none)
+  expect rounded(wage_head(1234.60), "99.995") == (1234.55, 1234.60, :no_rise)
+  expect rounded(wage_head(1234.40), "100.005") == (1234.45, 1234.40, :no_fall)
+  expect rounded(wage_head(1234.60), "100.005") == (1234.65, 1235, none)
 }
 
 test "nor one whose indexes moved it by less than half a cent" {
-  expect rounded(head_at(12.60), "100.01") == (12.60, 12.60, :no_rise)
-  expect rounded(head_at(12.40), "99.99") == (12.40, 12.40, :no_fall)
-}
-
-// The price to the cent and the rounded price, of a product that follows wages and metals.
-fn mixed(product: Product, wage: Str, metal: Str, round_to: Increment = 1) -> (Price, Price) {
-  published = november_market(wage, metal)
-  found = quote(rounded_contract(round_to, [product]), published, product, date("2025-01-15"))
-  (found.to_the_cent, found.unit_price)
+  expect rounded(wage_head(12.60), "100.01") == (12.60, 12.60, :no_rise)
+  expect rounded(wage_head(12.40), "99.99") == (12.40, 12.40, :no_fall)
 }
 
 test "an index with a share of 0% doesn't move a rounded price" {
-  expect mixed(mixed_head(1234.50, 0, 0), "100", "100.1") == (1234.50, 1234.50)
-  expect mixed(mixed_head(1236, 80, 0), "99.9", "100.1", 10) == (1235.01, 1236)
+  expect rounded(wage_head(1234.50, on_wages: 0, on_metals: 0), "100", metals: "100.1")
+    == (1234.50, 1234.50, :no_rise)
+  expect rounded(wage_head(1236, on_wages: 80, on_metals: 0), "99.9", metals: "100.1", round_to: 10)
+    == (1235.01, 1236, :no_rise)
 }
 
 test "it still needs its values" {
-  expect mixed(mixed_head(1234.50, 80, 0), "100", "") fails Refusal.missing_value("metals", _, _)
+  expect rounded(
+    wage_head(1234.50, on_wages: 80, on_metals: 0),
+    "100",
+    metals: "",
+  ) fails Refusal.missing_value("metals", _, _)
 }
 
 test "rounding doesn't move a price against its weighted total" {
-  expect mixed(mixed_head(12.40, 40, 40), "102", "99.9") == (12.49, 12.40)
-  expect mixed(mixed_head(12.40, 40, 40), "103", "99.9") == (12.54, 13)
-  expect mixed(mixed_head(12.40, 40, 40), "100.1", "99") == (12.36, 12)
-  expect mixed(mixed_head(12.60, 40, 40), "100.1", "99") == (12.55, 12.60)
+  expect rounded(wage_head(12.40, on_wages: 40, on_metals: 40), "102", metals: "99.9")
+    == (12.49, 12.40, :no_fall)
+  expect rounded(wage_head(12.40, on_wages: 40, on_metals: 40), "103", metals: "99.9")
+    == (12.54, 13, none)
+  expect rounded(wage_head(12.40, on_wages: 40, on_metals: 40), "100.1", metals: "99")
+    == (12.36, 12, none)
+  expect rounded(wage_head(12.60, on_wages: 40, on_metals: 40), "100.1", metals: "99")
+    == (12.55, 12.60, :no_rise)
 }
 
 test "a cheap part isn't rounded to nothing" {
-  expect mixed(mixed_head(0.45, 80, 0), "90", "100") == (0.41, 0.45)
-  expect mixed(mixed_head(3, 100, 0), "15", "100") == (0.45, 1)
+  expect rounded(wage_head(0.45, on_wages: 80, on_metals: 0), "90") == (0.41, 0.45, :zero)
+  expect rounded(wage_head(3, on_wages: 100, on_metals: 0), "15") == (0.45, 1, :zero)
 }
 
 test "unless it comes to nothing to the cent" {
-  expect mixed(mixed_head(3, 100, 0), "0.1", "100") == (0, 0)
-  expect mixed(mixed_head(0, 100, 0), "150", "100") == (0, 0)
+  expect rounded(wage_head(3, on_wages: 100, on_metals: 0), "0.1") == (0, 0, none)
+  expect rounded(wage_head(0, on_wages: 100, on_metals: 0), "150") == (0, 0, none)
 }
 
 fn with_share_limits(
@@ -186,49 +191,57 @@ fn with_share_limits(
 }
 
 test "rounding keeps to a share's cap, though a share of 0% has none" {
-  rising = with_share_limits(mixed_head(1020, 100, 0), Limits { max_rise: 3 })
-  expect mixed(rising, "110", "100") == (1050.60, 1050)
-  expect mixed(rising, "102.99", "100") == (1050.50, 1050)
+  rising = with_share_limits(wage_head(1020, on_wages: 100, on_metals: 0), Limits { max_rise: 3 })
+  expect rounded(rising, "110") == (1050.60, 1050, :share_caps(3))
+  expect rounded(rising, "102.99") == (1050.50, 1050, :share_caps(3))
 
-  falling = with_share_limits(mixed_head(1020, 100, 0), Limits { max_fall: 3 })
-  expect mixed(falling, "90", "100") == (989.40, 990)
+  falling = with_share_limits(wage_head(1020, on_wages: 100, on_metals: 0), Limits { max_fall: 3 })
+  expect rounded(falling, "90") == (989.40, 990, :share_caps(-3))
 }
 
 test "it keeps to the weighted total of the shares' caps" {
-  one_share = with_share_limits(mixed_head(1010, 80, 0), Limits { max_rise: 10 })
-  expect mixed(one_share, "120", "100") == (1090.80, 1090)
+  one_share =
+    with_share_limits(wage_head(1010, on_wages: 80, on_metals: 0), Limits { max_rise: 10 })
+  expect rounded(one_share, "120") == (1090.80, 1090, :share_caps(8))
 
-  both = with_share_limits(mixed_head(1025, 40, 40), Limits { max_rise: 2 }, Limits { max_rise: 4 })
-  expect mixed(both, "110", "104") == (1049.60, 1049)
+  both = with_share_limits(
+    wage_head(1025, on_wages: 40, on_metals: 40),
+    Limits { max_rise: 2 },
+    Limits { max_rise: 4 },
+  )
+  expect rounded(both, "110", metals: "104") == (1049.60, 1049, :share_caps(2.4))
 }
 
 test "that total is rounded to six places, with a half going up" {
   // Half of 3.0001% is 1.50005%, which counts as 1.5001% up and as 1.5000% down.
-  product =
-    with_share_limits(mixed_head(1_000_000, 50, 0), Limits { max_rise: 3.0001, max_fall: 3.0001 })
-  expect mixed(product, "103", "100", 13) == (1_015_000, 1_015_001)
-  expect mixed(product, "90", "100", 3) == (985_000, 985_002)
+  product = with_share_limits(wage_head(1_000_000, on_wages: 50, on_metals: 0), Limits {
+    max_rise: 3.0001,
+    max_fall: 3.0001,
+  })
+
+  expect rounded(product, "103", round_to: 13) == (1_015_000, 1_015_001, none)
+  expect rounded(product, "90", round_to: 3) == (985_000, 985_002, :share_caps(-1.5))
 }
 
 test "the shares set no bound in a direction in which one of them has no cap" {
   product = with_share_limits(
-    mixed_head(1025, 40, 40),
+    wage_head(1025, on_wages: 40, on_metals: 40),
     Limits { max_rise: 2 },
     each(Limits {}, Limits { max_fall: 4 }),
   )
-  expect mixed(product, "110", "104") == (1049.60, 1050)
+  expect rounded(product, "110", metals: "104") == (1049.60, 1050, none)
 }
 
 test "nor does the largest cap that can be written" {
   most = Limits { max_rise: Percent.units(Int.max_value()) }
-  expect mixed(with_share_limits(mixed_head(1025, 60, 40), most, most), "104", "100")
-    == (1049.60, 1050)
+  expect rounded(with_share_limits(wage_head(1025, on_wages: 60, on_metals: 40), most, most), "104")
+    == (1049.60, 1050, none)
 }
 
 test "a price that rounding would make too large is refused" {
   most = Euros.units(Int.max_value())
-  expect rounded(head_at(most), "100", 0.10) == (most, most, :no_rise)
+  expect rounded(wage_head(most), "100", round_to: 0.10) == (most, most, :no_rise)
 
   increment = Euros.units(Int.max_value() / 2 + 1)
-  expect rounded(head_at(increment), "200", increment) fails Refusal.too_large
+  expect rounded(wage_head(increment), "200", round_to: increment) fails Refusal.too_large
 }

@@ -1,19 +1,13 @@
 import ./contracts { Contract, Share }
 import ./invoices { Delivery }
 import ./samples {
-  contract_for, date, market, month, novembers, reviewed_head, rounded_contract, rows, signal_head,
-  tables_with, wages, yearly_contract,
+  contract_for, date, demo_contract, demo_indexes, demo_statement, market, month, novembers,
+  reviewed_contract, reviewed_indexes, reviewed_statement, rows, signal_head, tables_with,
+  unreviewed_contract, wage_head, wages, yearly_contract,
 }
 import ./rounding { Increment }
 import ./schedules { Schedule }
 import ./tables { Row, Tables }
-
-const demo_contract: Str = embed "../demo/contract.json"
-const demo_indexes: Str = embed "../demo/indexes.csv"
-const demo_statement: Str = embed "../demo/late-delivery.txt"
-const reviewed_contract: Str = embed "../demo/reviews/contract.json"
-const reviewed_indexes: Str = embed "../demo/reviews/indexes.csv"
-const reviewed_statement: Str = embed "../demo/reviews/late-delivery.txt"
 
 fn written(contract: Contract, tables: Tables, delivery: Delivery) -> Text {
   statement(invoices.invoice(contract, tables, delivery))
@@ -48,7 +42,11 @@ test "a late delivery under reviews works out each review once" {
 }
 
 fn reviewed_on(day: Str, limits: ReviewLimits, values: Str) -> Text {
-  written(yearly_contract([reviewed_head(limits)]), tables_with([novembers(values)]), one_head(day))
+  written(
+    yearly_contract([wage_head(review_limits: limits)]),
+    tables_with([novembers(values)]),
+    one_head(day),
+  )
 }
 
 test "the history has a line for each review so far, with its limit's amount" {
@@ -76,7 +74,7 @@ test "before the first review, the calculation gives the original price and what
 
 test "a schedule whose next review never comes still gives a price" {
   reviews = Schedule { first_month: month("2025-01"), every_months: Int.max_value() }
-  contract = Contract { ..yearly_contract([reviewed_head()]), reviews }
+  contract = Contract { ..yearly_contract([wage_head()]), reviews }
   text = written(contract, tables_with([novembers("105")]), one_head("9999-12-31"))
   expect text.contains("Next review  after the year 9999\n")
   expect text.contains("Invoice: 1 × EUR 1040.00")
@@ -84,7 +82,7 @@ test "a schedule whose next review never comes still gives a price" {
 
 fn in_whole_euros(product: Product, november: Str) -> Text {
   written(
-    rounded_contract(1, [product]),
+    unreviewed_contract([product], round_to: 1),
     tables_with([novembers(november)]),
     one_head("2025-01-15"),
   )
@@ -93,7 +91,7 @@ fn in_whole_euros(product: Product, november: Str) -> Text {
 test "the calculation gives round_to, and the price before and after rounding" {
   delivery = Delivery { ..one_head("2025-01-15"), quantity: 24 }
   published = tables_with([novembers("104.33")])
-  text = written(rounded_contract(1, [reviewed_head()]), published, delivery)
+  text = written(unreviewed_contract([wage_head()], round_to: 1), published, delivery)
   expect text.contains("\nRound to    EUR 1.00\n")
   expect text.replace("\n  ", "\n").contains("""
     To the cent  EUR 1000.00 × 1.034640 = EUR 1034.64
@@ -104,7 +102,7 @@ test "the calculation gives round_to, and the price before and after rounding" {
 }
 
 test "it says why a price isn't the nearest multiple" {
-  head = Product { ..reviewed_head(), price: 1234.50, limits: Limits { max_rise: 3 } }
+  head = wage_head(1234.50, limits: Limits { max_rise: 3 })
   expect in_whole_euros(head, "110")
     .contains("EUR 1271.00, rounded toward the original price, to keep to the cap\n")
   expect in_whole_euros(head, "100").contains(
@@ -118,7 +116,7 @@ test "it says why a price isn't the nearest multiple" {
 }
 
 test "it gives the total of the shares' caps, if that's the reason" {
-  var head = Product { ..reviewed_head(), price: 1025 }
+  var head = wage_head(1025)
   head.shares[0].limits = Limits { max_rise: 3, max_fall: 3 }
   reason = "rounded toward the original price, to keep to the weighted total of the shares' caps"
   expect in_whole_euros(head, "110").contains("EUR 1049.00, {reason}, +2.4000%\n")
@@ -126,8 +124,8 @@ test "it gives the total of the shares' caps, if that's the reason" {
 }
 
 test "the history gives a capped price before and after rounding" {
-  head = Product { ..reviewed_head(ReviewLimits { max_rise: 3 }), price: 1010 }
-  contract = Contract { ..yearly_contract([head]), round_to: 1 }
+  head = wage_head(1010, review_limits: ReviewLimits { max_rise: 3 })
+  contract = yearly_contract([head], round_to: 1)
   text = written(contract, tables_with([novembers("110 110 110")]), one_head("2027-06-10"))
   expect text.count("= EUR 1090.80\n  Formula price  EUR 1091.00, the nearest multiple") == 3
   expect text.replace("\n  ", "\n").contains("""
@@ -207,8 +205,8 @@ test "so do any figures under reviews" (
   review_limits: ReviewLimits,
   round_to: Increment?,
 ) {
-  head = Product { ..reviewed_head(review_limits), price }
-  contract = Contract { ..yearly_contract([head]), round_to }
+  head = wage_head(price, review_limits: review_limits)
+  contract = yearly_contract([head], round_to)
   published = tables_with([novembers("{values[0]} {values[1]} {values[2]}")])
   text = written(contract, published, one_head("2027-01-01")) catch :too_large { return }
   expect text.contains("Invoice: 1 × EUR ")

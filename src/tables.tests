@@ -1,6 +1,5 @@
 import sim
-
-fn tables_of(rows: Str) -> Tables { Tables.from_csv("index,base_year,month,value\n" + rows) }
+import ./samples { tables_with }
 
 fn describe(tables: Tables, index: Str, base_year: Year) -> List<Text>? {
   chain = try tables.chain(index, base_year)
@@ -8,13 +7,15 @@ fn describe(tables: Tables, index: Str, base_year: Year) -> List<Text>? {
 }
 
 test "unsorted rows become a chain of series for each index" {
-  tables = tables_of("""
-    wages,2025,2026-02,102.0
-    wages,2016,2025-12,140.0
-    metals,2020,2024-01,130.0
-    wages,2025,2025-12,101.0
-    wages,2016,2024-01,125.0
-    """)
+  tables = tables_with([
+    """
+      wages,2025,2026-02,102.0
+      wages,2016,2025-12,140.0
+      metals,2020,2024-01,130.0
+      wages,2025,2025-12,101.0
+      wages,2016,2024-01,125.0
+      """,
+  ])
   expect describe(tables, "wages", 2016) == ["2016: 2024-01 to 2025-12", "2025: 2025-12 to 2026-02"]
   expect describe(tables, "wages", 2025) == ["2025: 2025-12 to 2026-02"]
   expect describe(tables, "wages", 2020) is none
@@ -23,18 +24,18 @@ test "unsorted rows become a chain of series for each index" {
 
 test "a row may be repeated, but not contradicted" {
   row = "wages,2016,2024-01,125.0\n"
-  expect tables_of(row + row) == tables_of(row)
-  expect tables_of(row + "wages,2016,2024-01,125.1") fails Conflict { .. }
+  expect tables_with([row, row]) == tables_with([row])
+  expect tables_with([row, "wages,2016,2024-01,125.1"]) fails Conflict { .. }
 }
 
 test "semicolons go with decimal commas" {
   expect Tables.from_csv("index;base_year;month;value\r\nwages;2016;2024-01;125,3\r\n")
-    == tables_of("wages, 2016, 2024-01, 125.3")
+    == tables_with(["wages, 2016, 2024-01, 125.3"])
 }
 
 test "a value has to be a positive number, and is never rounded" {
   value = each("0", "-1", "", "n/a", "100.00001", `"103,9"`, `"103,900"`)
-  expect tables_of("wages,2016,2024-01,{value}") fails csv.RecordError {
+  expect tables_with(["wages,2016,2024-01,{value}"]) fails csv.RecordError {
     column: "value",
     line: 2,
     ..,
@@ -42,7 +43,7 @@ test "a value has to be a positive number, and is never rounded" {
 }
 
 test "a decimal comma between commas isn't read as a whole number" {
-  expect tables_of("wages,2016,2024-01,125,3") fails csv.ParseError { line: 2, .. }
+  expect tables_with(["wages,2016,2024-01,125,3"]) fails csv.ParseError { line: 2, .. }
 }
 
 test "a point between semicolons isn't read as a thousands mark" {
@@ -211,7 +212,7 @@ fn shuffled_lines(separator: Str, extra_columns: Int) -> List<List<Text>> {
 
 // The tables that those lines are meant to give.
 fn three_rows() -> Tables {
-  tables_of(three_months.map(month => "wages,2020,{month},103.9\n").join(""))
+  tables_with(three_months.map(month => "wages,2020,{month},103.9\n"))
 }
 
 fn joined(lines: [List<Text>], separator: Str) -> Text {
