@@ -79,19 +79,34 @@ test "a bad command line exits with 2" with scenarios {
   })
 }
 
-const wage_contract: Str = """
-  \{"name": "Signals", "base_month": "2024-01", "lag_months": 0, "products": [
-    \{"id": "head", "price": 1000.00, "fixed_percent": 0, "shares": [
-      \{"percent": 100, "index": "wages", "base_year": 2020}
-    ]}
-  ]}
+// What doesn't follow wages is fixed. Any further terms end with a comma.
+fn product_json(id: Str, price: Str, on_wages: Int, terms: Str = "") -> Text {
   """
+    \{"id": "{id}", "price": {price}, "fixed_percent": {100 - on_wages}, {terms}
+     "shares": [\{"percent": {on_wages}, "index": "wages", "base_year": 2020}]}
+    """
+}
 
-// Prices 24 units that are delivered on time in June 2024.
-fn price_in_june(tables: Str) -> CommandResult {
-  write_file("c.json", wage_contract)
+// A date in January is priced by the indexes of the November before.
+fn contract_json(products: [Text], terms: Str = "") -> Text {
+  """
+    \{"name": "Signals", "base_month": "2024-01", "lag_months": 2, {terms}
+     "products": [{products.join(", ")}]}
+    """
+}
+
+const yearly: Str = `"reviews": {"first_month": "2025-01", "every_months": 12},`
+const head_contract: Text = contract_json([product_json("head", "1000.00", 80)])
+
+// Runs the command on files other than the demo's.
+fn price_from(
+  tables: Str,
+  arguments: Str = "head 2025-01-15",
+  contract: Str = head_contract,
+) -> CommandResult {
+  write_file("c.json", contract)
   write_file("i.csv", tables)
-  price("head 2024-06-10 --quantity 24")
+  price(arguments)
 }
 
 fn stopped_by_extra(column: Str) -> CommandResult {
@@ -104,28 +119,28 @@ fn stopped_by_extra(column: Str) -> CommandResult {
 
 test "a decimal comma between commas gets no price" with scenarios {
   with_demo(() => {
-    expect price_in_june("""
+    expect price_from("""
       index,base_year,month,value,note
       wages,2020,2024-01,100,final
       wages,2020,2024-06,103,9
       """)
       == stopped_by_extra(`"note"`)
 
-    expect price_in_june("""
+    expect price_from("""
       index,base_year,month,note,value
       wages,2020,2024-01,final,100
       wages,2020,2024-06,103,9
       """)
       == stopped_by_extra(`"note"`)
 
-    expect price_in_june("""
+    expect price_from("""
       index,base_year,month,value,
       wages,2020,2024-01,100,
       wages,2020,2024-06,103,9
       """)
       == stopped_by_extra("5")
 
-    expect price_in_june("""
+    expect price_from("""
       index,base_year,month,value
       wages,2020,2024-01,100
       wages,2020,2024-06,103,9
@@ -139,7 +154,7 @@ test "a decimal comma between commas gets no price" with scenarios {
 
 test "an extra column between commas is refused though no row is mistyped" with scenarios {
   with_demo(() => {
-    expect price_in_june("""
+    expect price_from("""
       source,index,base_year,month,value,note
       office,wages,2020,2024-01,100,final
       office,wages,2020,2024-06,103.9,final
@@ -150,19 +165,19 @@ test "an extra column between commas is refused though no row is mistyped" with 
 
 test "columns may be in any order, and extra between semicolons" with scenarios {
   with_demo(() => {
-    reordered = price_in_june("""
+    tables = """
       month,value,base_year,index
       2024-01,100,2020,wages
-      2024-06,103.9,2020,wages
-      """)
-    expect reordered.stdout.contains("Invoice: 24 × EUR 1039.00 = EUR 24936.00\n")
-
-    expect price_in_june("""
+      2024-11,103.9,2020,wages
+      """
+    with_notes = """
       index;base_year;month;value;note
       wages;2020;2024-01;100;final
-      wages;2020;2024-06;103,9;2
-      """)
-      == reordered
+      wages;2020;2024-11;103,9;2
+      """
+    reordered = price_from(tables, "head 2025-01-15 --quantity 24")
+    expect reordered.stdout.contains("Invoice: 24 × EUR 1031.20 = EUR 24748.80\n")
+    expect price_from(with_notes, "head 2025-01-15 --quantity 24") == reordered
   })
 }
 
@@ -178,29 +193,25 @@ test "the demos' price lists, with and without reviews" with scenarios {
   })
 }
 
-const head_and_pole: Str = """
-  \{"name": "Signals", "base_month": "2024-01", "lag_months": 2,
-   "reviews": \{"first_month": "2025-01", "every_months": 12}, "products": [
-    \{"id": "head", "price": 1000.00, "fixed_percent": 20, "review_limits": \{"max_rise": 3},
-     "shares": [\{"percent": 80, "index": "wages", "base_year": 2020}]},
-    \{"id": "pole", "price": 1234.50, "fixed_percent": 0, "review_limits": \{"max_rise": 3},
-     "shares": [\{"percent": 100, "index": "wages", "base_year": 2020}]}
-  ]}
-  """
+const capped: Str = `"review_limits": {"max_rise": 3},`
 
-fn list_in_march(contract: Str, more_arguments: Str = "") -> CommandResult {
-  write_file("c.json", contract)
-  write_file("i.csv", "index,base_year,month,value\nwages,2020,2024-01,100\nwages,2020,2024-11,110")
-  price("--price-list 2025-03-01 {more_arguments}".trim())
-}
+const head_and_pole: Text = contract_json(
+  [product_json("head", "1000.00", 80, capped), product_json("pole", "1234.50", 100, capped)],
+  yearly,
+)
+
+const header: Str = "index,base_year,month,value\n"
+const risen_wages: Text = header + "wages,2020,2024-01,100\nwages,2020,2024-11,110\n"
+const list_in_march: Str = "--price-list 2025-03-01"
 
 test "a price list is printed whole, or not at all" with scenarios {
   with_demo(() => {
-    expect list_in_march(head_and_pole) == CommandResult {
+    expect price_from(risen_wages, list_in_march, head_and_pole) == CommandResult {
       stdout: "product;original_price;price\nhead;1000,00;1030,00\npole;1234,50;1271,54\n",
     }
 
-    expect list_in_march(head_and_pole.replace(`100, "index": "wages"`, `100, "index": "metals"`))
+    on_metals = head_and_pole.replace(`100, "index": "wages"`, `100, "index": "metals"`)
+    expect price_from(risen_wages, list_in_march, on_metals)
       == stopped(1, "no price for pole: the tables have no series metals (2020=100)")
   })
 }
@@ -215,7 +226,7 @@ test "a price list takes nothing that describes a delivery" with scenarios {
       "--quantity 1",
       "--quantity 2",
     ] {
-      expect list_in_march(head_and_pole, extra)
+      expect price_from(risen_wages, "{list_in_march} {extra}", head_and_pole)
         == stopped(2, "--price-list takes no PRODUCT, --due, --excused or --quantity (see --help)")
     }
   })
@@ -231,13 +242,10 @@ test "bad terms for reviews exit with 2" with scenarios {
         `"max_fall": 101`,
         `"products[0].review_limits.max_fall": must be 0 to 100`,
       ),
-      (
-        `"reviews": {"first_month": "2025-01", "every_months": 12},`,
-        "",
-        "can't have review_limits without reviews",
-      ),
+      (yearly, "", "can't have review_limits without reviews"),
     ] {
-      expect list_in_march(head_and_pole.replace(good, bad)) == stopped(2, "contract: {message}")
+      expect price_from(risen_wages, list_in_march, head_and_pole.replace(good, bad))
+        == stopped(2, "contract: {message}")
     }
   })
 }
@@ -249,7 +257,7 @@ fn with_round_to(contract: Str, round_to: Str) -> Text {
 test "a bad round_to exits with 2" with scenarios {
   with_demo(() => {
     for round_to in ["0", "-1", "0.005", "null"] {
-      outcome = list_in_march(with_round_to(head_and_pole, round_to))
+      outcome = price_from(risen_wages, list_in_march, with_round_to(head_and_pole, round_to))
       expect outcome.exit_code == 2 and outcome.stdout == ""
       expect outcome.stderr.starts_with(`indexed-price: contract: "round_to": `)
     }
@@ -267,20 +275,6 @@ test "the second demo in whole euros" with scenarios {
     expect price("signal-head 2027-01-08 --quantity 24").stdout
       .contains("Invoice: 24 × EUR 1383.00 = EUR 33192.00\n")
   })
-}
-
-const head_contract: Str = """
-  \{"name": "Signals", "base_month": "2024-01", "lag_months": 2, "products": [
-    \{"id": "head", "price": 1000.00, "fixed_percent": 20, "shares": [
-      \{"percent": 80, "index": "wages", "base_year": 2020}
-    ]}
-  ]}
-  """
-
-fn price_head(on: Str, tables: Str) -> CommandResult {
-  write_file("c.json", head_contract)
-  write_file("i.csv", tables)
-  price("head {on}")
 }
 
 const ditto_sources: Str = """
@@ -307,11 +301,11 @@ const ditto_indexes: Str = """
 
 test "ditto marks that would hide a row exit with 2" with scenarios {
   with_demo(() => {
-    expect price_head("2027-01-08", ditto_sources.replace(`"`, "ditto")).stdout
+    expect price_from(ditto_sources.replace(`"`, "ditto"), "head 2027-01-08").stdout
       .contains("Invoice: 1 × EUR 1200.72 = EUR 1200.72\n")
 
     for (tables, line) in [(ditto_sources, 3), (ditto_indexes, 4)] {
-      expect price_head("2027-01-08", tables) == stopped(
+      expect price_from(tables, "head 2027-01-08") == stopped(
         2,
         "index tables: the quote on line {line} starts a cell with a line break and three or more "
           + "separators, which could hide a row, so remove any ditto marks or stray quotes, or reword "
@@ -322,14 +316,11 @@ test "ditto marks that would hide a row exit with 2" with scenarios {
 }
 
 fn price_with_notes(headings: Str, cells: Str) -> CommandResult {
-  price_head(
-    "2025-01-15",
-    """
-      index;base_year;month;value;{headings}
-      wages;2020;2024-01;100,0;{cells}
-      wages;2020;2024-11;110,5;{cells}
-      """,
-  )
+  price_from("""
+    index;base_year;month;value;{headings}
+    wages;2020;2024-01;100,0;{cells}
+    wages;2020;2024-11;110,5;{cells}
+    """)
 }
 
 test "notes between semicolons don't get good tables refused" with scenarios {
