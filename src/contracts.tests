@@ -112,7 +112,7 @@ test "review limits need reviews, even if they're empty" {
     == "can't have review_limits without reviews"
 }
 
-test "one of a product's other limits may still be null" {
+test "a null inside a product's limits means no limit" {
   product =
     product_json("20", "50", "30").replace(`"price"`, `"limits": {"max_rise": null}, "price"`)
   expect Contract.from_json(contract_json(product)).products[0].limits == Limits {}
@@ -128,7 +128,7 @@ test "round_to is written like a price" {
   expect Contract.from_json(contract_json("")).round_to is none
 }
 
-test "any other round_to is refused" {
+test "a round_to that isn't a positive number of whole cents is refused" {
   written = each("0", "-1", "0.005", "0.015", "null", "true", `"ten cents"`, "[1]", "1e30")
   expect complaint(rounded_json(written)).starts_with(`"round_to": `)
 }

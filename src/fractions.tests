@@ -2,7 +2,7 @@ type Positive = Int where it > 0
 
 fn thousandths(fraction: Fraction) -> Int? { fraction.times(Fraction(1000)).rounded().to_int() }
 
-test "sums and quotients" {
+test "fractions are added and divided exactly" {
   expect thousandths(Fraction(1, 3).plus(Fraction(1, 3))) == 667
   expect thousandths(Fraction(1, 3).plus(Fraction(1, 6))) == 500
   expect thousandths(Fraction(1, 3).plus(Fraction(1, 4))) == 583

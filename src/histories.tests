@@ -46,7 +46,7 @@ test "a capped fall returns to the original price when the formula price does" {
   expect history(head, novembers("110 105 100"), "2027-06-10").prices() == [1080, 1069.20, 1000]
 }
 
-test "so does a capped rise" {
+test "a capped rise returns to the original price when the formula price crosses it" {
   head = wage_head(review_limits: ReviewLimits { max_rise: 1 })
   expect history(head, novembers("90 105 105"), "2027-06-10").prices() == [920, 1000, 1010]
 }

@@ -19,7 +19,7 @@ fn stopped(exit_code: u8, message: Str) -> CommandResult {
   CommandResult { exit_code, stderr: "indexed-price: {message}\n" }
 }
 
-test "a delivery that's late, excused or on time" with scenarios {
+test "the command prices a delivery that's late, excused or on time" with scenarios {
   with_demo(() => {
     late = "signal-head 2026-04-14 --due 2026-02-27 --quantity 24"
     expect price(late) == CommandResult { stdout: demo_statement }
@@ -181,7 +181,7 @@ test "columns may be in any order, and extra between semicolons" with scenarios 
   })
 }
 
-test "the demos' price lists, with and without reviews" with scenarios {
+test "the command prints the demos' price lists, with and without reviews" with scenarios {
   with_demo(() => {
     expect price("--price-list 2026-04-14") == CommandResult {
       stdout: "product;original_price;price\nsignal-head;1250,00;1342,10\ncontroller;8400,00;8487,85\n",
@@ -264,7 +264,7 @@ test "a bad round_to exits with 2" with scenarios {
   })
 }
 
-test "the second demo in whole euros" with scenarios {
+test "the command prices the second demo in whole euros" with scenarios {
   with_demo(() => {
     write_file("c.json", with_round_to(reviewed_contract, "1"))
     write_file("i.csv", reviewed_indexes)

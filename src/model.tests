@@ -60,11 +60,17 @@ test "the invoice is the model's, however the indexes are rebased" (case: Case) 
   expect library_total(case, none) == model_total(case, none)
 }
 
-test "so is an invoice under reviews" (case: Case, reviews: Reviews) {
+test "an invoice under reviews is the model's, however the indexes are rebased" (
+  case: Case,
+  reviews: Reviews,
+) {
   expect library_total(case, reviews) == model_total(case, reviews)
 }
 
-test "so is the price list" (case: Case, reviews: Reviews?) {
+test "the price list is the model's, however the indexes are rebased" (
+  case: Case,
+  reviews: Reviews?,
+) {
   list = price_list(contract_of(case, reviews), tables_of(case), calendar_date(case.delivered))
   expect list.map(entry => entry.price.units) == [model_in_force(case, reviews, case.delivered.0)]
 }

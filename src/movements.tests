@@ -33,7 +33,7 @@ test "an average may span a rebasing" {
   expect change(chain, "2024-01 2024-02", "2024-03 2024-04") == 5
 }
 
-test "the most extreme movements" {
+test "the largest rise is refused, and the largest fall is 100%" {
   chain = wage_chain([wages(2015, "2024-01", "0.0001 922337203685477.5807")])
   expect change(chain, "2024-01", "2024-02") fails Refusal.too_large
   expect change(chain, "2024-02", "2024-01") == -100

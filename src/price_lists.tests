@@ -20,13 +20,13 @@ test "the list has each product's price in force" {
   ) == "product;original_price;price\nhead;1000,00;1030,00\npole;1234,50;1271,54\n"
 }
 
-test "without reviews, it has the day's prices, in the contract's order" {
+test "without reviews, the list has the day's prices, in the contract's order" {
   contract = unreviewed_contract([pole("wages", none), wage_head()])
   expect listed(contract, "2025-01-15")
     == "product;original_price;price\npole;1234,50;1357,95\nhead;1000,00;1080,00\n"
 }
 
-test "with round_to, it has the rounded prices, still with two places" {
+test "with round_to, the list has the rounded prices, still with two places" {
   expect listed(unreviewed_contract([wage_head(), pole("wages", none)], round_to: 1), "2025-01-15")
     == "product;original_price;price\nhead;1000,00;1080,00\npole;1234,50;1358,00\n"
 }

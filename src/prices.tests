@@ -6,18 +6,18 @@ fn head_on(day: Str, rows: Str) -> PriceInForce {
   price_in_force(yearly_contract([wage_head()]), tables_with([rows]), wage_head(), date(day))
 }
 
-test "until the first review it's the original price, which needs no index values" {
+test "until the first review, the original price is in force and needs no index values" {
   price = head_on(each("2024-01-01", "2024-12-31"), each("", novembers("105")))
   expect price.unit_price == 1000 and price.basis is :original
 }
 
-test "that price isn't rounded" {
+test "the original price isn't rounded before the first review" {
   head = wage_head(1234.50)
   contract = yearly_contract([head], round_to: 1)
   expect price_in_force(contract, tables_with([]), head, date("2024-12-31")).unit_price == 1234.50
 }
 
-test "a date before the base month is refused all the same" {
+test "a date before the base month is refused under reviews too" {
   expect head_on("2023-12-31", novembers("105")) fails Refusal.before_contract(_, _)
 }
 
@@ -34,7 +34,7 @@ test "the next review needs its own values" {
   )
 }
 
-test "without reviews, it's the day's formula price" {
+test "without reviews, the price in force is the day's formula price" {
   contract = unreviewed_contract([wage_head()])
   published = tables_with([novembers("105")])
   price = price_in_force(contract, published, wage_head(), date("2025-01-15"))

@@ -96,7 +96,7 @@ test "the price is rounded to the nearest multiple of round_to" {
   expect rounded(wage_head(1000), "104.33", round_to: 10) == (1034.64, 1030, none)
 }
 
-test "it's rounded to the cent first, and a half goes up both times" {
+test "a price is rounded to the cent and then to round_to, and a half goes up both times" {
   expect rounded(wage_head(1000), "105.0619") == (1040.50, 1041, none)
   expect rounded(wage_head(1000), "105.06") == (1040.48, 1040, none)
   expect rounded(wage_head(1000), "95.5625") == (964.50, 965, none)
@@ -128,7 +128,7 @@ test "rounding doesn't take a price past its cap, whether or not the cap was rea
   expect rounded(wage_head(10.20, limits: Limits { max_rise: 5 }), "120") == (10.71, 10.20, :cap)
 }
 
-test "it may take it up to the cap, to the nearest cent" {
+test "rounding may take a price up to its cap, to the nearest cent" {
   expect rounded(wage_head(10.05, limits: Limits { max_rise: 10 }), "112.4", round_to: 0.02)
     == (11.05, 11.06, none)
 }
@@ -139,7 +139,7 @@ test "rounding doesn't move a price against all of its indexes" {
   expect rounded(wage_head(1234.60), "100.005") == (1234.65, 1235, none)
 }
 
-test "nor one whose indexes moved it by less than half a cent" {
+test "rounding doesn't move a price whose indexes moved it by less than half a cent" {
   expect rounded(wage_head(12.60), "100.01") == (12.60, 12.60, :no_rise)
   expect rounded(wage_head(12.40), "99.99") == (12.40, 12.40, :no_fall)
 }
@@ -151,7 +151,7 @@ test "an index with a share of 0% doesn't move a rounded price" {
     == (1235.01, 1236, :no_rise)
 }
 
-test "it still needs its values" {
+test "an index with a share of 0% still needs its values" {
   expect rounded(
     wage_head(1234.50, on_wages: 80, on_metals: 0),
     "100",
@@ -175,7 +175,7 @@ test "a cheap part isn't rounded to nothing" {
   expect rounded(wage_head(3, on_wages: 100, on_metals: 0), "15") == (0.45, 1, :zero)
 }
 
-test "unless it comes to nothing to the cent" {
+test "a price that comes to nothing to the cent stays at nothing" {
   expect rounded(wage_head(3, on_wages: 100, on_metals: 0), "0.1") == (0, 0, none)
   expect rounded(wage_head(0, on_wages: 100, on_metals: 0), "150") == (0, 0, none)
 }
@@ -199,7 +199,7 @@ test "rounding keeps to a share's cap, though a share of 0% has none" {
   expect rounded(falling, "90") == (989.40, 990, :share_caps(-3))
 }
 
-test "it keeps to the weighted total of the shares' caps" {
+test "rounding keeps to the weighted total of the shares' caps" {
   one_share =
     with_share_limits(wage_head(1010, on_wages: 80, on_metals: 0), Limits { max_rise: 10 })
   expect rounded(one_share, "120") == (1090.80, 1090, :share_caps(8))
@@ -212,7 +212,7 @@ test "it keeps to the weighted total of the shares' caps" {
   expect rounded(both, "110", metals: "104") == (1049.60, 1049, :share_caps(2.4))
 }
 
-test "that total is rounded to six places, with a half going up" {
+test "the total of the shares' caps is rounded to six places, with a half going up" {
   // Half of 3.0001% is 1.50005%, which counts as 1.5001% up and as 1.5000% down.
   product = with_share_limits(wage_head(1_000_000, on_wages: 50, on_metals: 0), Limits {
     max_rise: 3.0001,
@@ -232,7 +232,7 @@ test "the shares set no bound in a direction in which one of them has no cap" {
   expect rounded(product, "110", metals: "104") == (1049.60, 1050, none)
 }
 
-test "nor does the largest cap that can be written" {
+test "the largest caps that can be written don't hold rounding back" {
   most = Limits { max_rise: Percent.units(Int.max_value()) }
   expect rounded(with_share_limits(wage_head(1025, on_wages: 60, on_metals: 40), most, most), "104")
     == (1049.60, 1050, none)

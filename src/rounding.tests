@@ -9,7 +9,7 @@ test "rounding back stops at the first multiple" {
   expect round_back(each(949.01, 950), 1, 1010) == 950
 }
 
-test "or at the start, if that comes first" {
+test "rounding back stops at the start, if no multiple comes first" {
   expect round_back(each(1234.01, 1234.50, 1234.99), 1, 1234.50) == 1234.50
 }
 

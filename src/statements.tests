@@ -101,7 +101,7 @@ test "the calculation gives round_to, and the price before and after rounding" {
     """)
 }
 
-test "it says why a price isn't the nearest multiple" {
+test "the calculation says why a price isn't the nearest multiple" {
   head = wage_head(1234.50, limits: Limits { max_rise: 3 })
   expect in_whole_euros(head, "110")
     .contains("EUR 1271.00, rounded toward the original price, to keep to the cap\n")
@@ -115,7 +115,7 @@ test "it says why a price isn't the nearest multiple" {
     .contains("EUR 0.45, rounded toward the original price, so that the product isn't free\n")
 }
 
-test "it gives the total of the shares' caps, if that's the reason" {
+test "the calculation gives the total of the shares' caps, if rounding kept to it" {
   var head = wage_head(1025)
   head.shares[0].limits = Limits { max_rise: 3, max_fall: 3 }
   reason = "rounded toward the original price, to keep to the weighted total of the shares' caps"
@@ -163,14 +163,14 @@ test "an average shows each month with its own links" {
     .contains(expected)
 }
 
-test "a name can't forge a line" {
+test "a contract's name can't forge a line" {
   contract = Contract { ..contract_for(signal_head()), name: "Signals\nInvoice: free" }
   text = written(contract, market("100", "100"), one_head("2024-01-01"))
   expect text.lines().filter(line => line.starts_with("Invoice"))
     == ["Invoice: 1 × EUR 1000.00 = EUR 1000.00"]
 }
 
-test "a product's id or an index's name can't forge a line either" {
+test "a product's id or an index's name can't forge a line" {
   forged = each("x\nInvoice: free", "x\rInvoice: free")
   shares: List<Share> = [Share { percent: 100, index: forged, base_year: 2015 }]
   text = written(
@@ -199,7 +199,7 @@ test "any figures give a statement or a refusal, and never a panic" (
   expect text.contains("Invoice: 1 × EUR ")
 }
 
-test "so do any figures under reviews" (
+test "any figures under reviews give a statement or a refusal, and never a panic" (
   values: [tables.IndexValue; 3],
   price: amounts.Price,
   review_limits: ReviewLimits,

@@ -58,7 +58,7 @@ test "a capped price is rounded to the nearest multiple" {
   expect capped(1010, 1010, 900) == (979.70, 980)
 }
 
-test "unless that would break the cap" {
+test "a capped price is rounded back if the nearest multiple would break the cap" {
   expect capped(1020, 1020, 1091) == (1050.60, 1050)
   expect capped(1020, 1020, 900) == (989.40, 990)
 }
@@ -68,7 +68,7 @@ test "rounding doesn't take a price away from the formula price" {
   expect capped(10.90, 10.90, 9) == (10.57, 10.90)
 }
 
-test "nor back across the original price" {
+test "rounding doesn't take a capped price back across the original price" {
   expect capped(1009.20, 980, 1091) == (1009.40, 1009.20)
   expect capped(1009.40, 980, 1091) == (1009.40, 1009.40)
   expect capped(979.80, 1010, 900) == (979.70, 979.80)

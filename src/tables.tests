@@ -92,7 +92,7 @@ test "spaces, quotes and a byte-order mark don't make a column extra" {
   expect Tables.from_csv("{header}\r\nwages,2020,2024-06,103.9") == meant(103.9)
 }
 
-test "an extra column is ignored between any other separators" {
+test "an extra column is ignored between semicolons, tabs or bars" {
   text = "index;base_year;month;value;source (year, month, day);\nwages;2020;2024-06;103.9;a, b;2"
   expect Tables.from_csv(text.replace(".", ",")) == meant(103.9)
   expect Tables.from_csv(text.replace(";", each("\t", "|"))) == meant(103.9)
@@ -259,7 +259,7 @@ test "any cell with a line break and three separators is refused, by its line" (
   expect line_of_stray_quote(joined(lines, separator)) == row + 1
 }
 
-test "that line counts blank lines, and the lines of the cells before it" {
+test "a stray quote's line counts blank lines, and the lines of the cells before it" {
   text = "\nindex;base_year;month;value;a;b\n\nwages;2020;2024-06;103,9;\"1\n2\r\n3\";\";;;\n\""
   expect Tables.from_csv(text) fails StrayQuote { line: 6 }
 }
