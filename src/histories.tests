@@ -88,6 +88,13 @@ test "a cap's amount stays in cents, and the next review counts from the rounded
   expect past.prices() == [1040, 1071, 1091]
 }
 
+test "a capped step stops at the original price, and goes on from there" {
+  head = wage_head(1009.20, on_wages: 100, review_limits: ReviewLimits { max_rise: 3 })
+  past = history(head, novembers("97.1 110 110"), "2027-06-10", round_to: 1)
+  expect past.reviews.map(review => review.step.to_the_cent) == [980, 1009.40, 1039.48]
+  expect past.prices() == [980, 1009.20, 1039]
+}
+
 test "a round price never moves under a cap that comes to less than round_to" {
   head = wage_head(10, review_limits: ReviewLimits { max_rise: each(3, 9) })
   expect history(head, novembers("150 150"), "2026-06-10", round_to: 1).prices() == [10, 10]

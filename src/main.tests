@@ -1,7 +1,8 @@
 // These tests run the real main on a simulated machine.
 import server/scenarios { CommandResult, run_command, write_file }
 import ./samples {
-  demo_contract, demo_indexes, demo_statement, reviewed_contract, reviewed_indexes, reviewed_prices,
+  demo_contract, demo_indexes, demo_statement, novembers, reviewed_contract, reviewed_indexes,
+  reviewed_prices, wages,
 }
 
 fn with_demo(scene: fn()) {
@@ -107,6 +108,10 @@ fn price_from(
   write_file("c.json", contract)
   write_file("i.csv", tables)
   price(arguments)
+}
+
+fn bills(outcome: CommandResult, amount: Str) -> Bool {
+  outcome.exit_code == 0 and outcome.stdout.contains("Invoice: 1 × EUR {amount} = EUR {amount}\n")
 }
 
 fn stopped_by_extra(column: Str) -> CommandResult {
@@ -301,8 +306,7 @@ const ditto_indexes: Str = """
 
 test "ditto marks that would hide a row exit with 2" with scenarios {
   with_demo(() => {
-    expect price_from(ditto_sources.replace(`"`, "ditto"), "head 2027-01-08").stdout
-      .contains("Invoice: 1 × EUR 1200.72 = EUR 1200.72\n")
+    expect bills(price_from(ditto_sources.replace(`"`, "ditto"), "head 2027-01-08"), "1200.72")
 
     for (tables, line) in [(ditto_sources, 3), (ditto_indexes, 4)] {
       expect price_from(tables, "head 2027-01-08") == stopped(
@@ -331,8 +335,7 @@ test "notes between semicolons don't get good tables refused" with scenarios {
       ("source (office, title, table, row, page, date)", ""),
       ("note;note", ";"),
     ] {
-      expect price_with_notes(headings, cells).stdout
-        .contains("Invoice: 1 × EUR 1084.00 = EUR 1084.00\n")
+      expect bills(price_with_notes(headings, cells), "1084.00")
     }
   })
 }
@@ -341,5 +344,57 @@ test "a second column of values exits with 2" with scenarios {
   with_demo(() => {
     expect price_with_notes("value", "100")
       == stopped(2, "index tables: two columns have the same name, on line 1")
+  })
+}
+
+test "a misspelled heading exits with 2, as an extra column or a missing one" with scenarios {
+  with_demo(() => {
+    misspelled = risen_wages.replace("value", "valeu")
+    expect price_from(misspelled) == stopped_by_extra(`"valeu"`)
+    expect price_from(misspelled.replace(",", ";")) == stopped(
+      2,
+      "index tables: value: there's no column with this name (no field matches 'valeu'), on line 1",
+    )
+  })
+}
+
+test "an added row can move a link, and so change a review's price" with scenarios {
+  with_demo(() => {
+    contract = contract_json([product_json("head", "1000.00", 80)], yearly)
+    tables = header
+      + novembers("104")
+      + wages(2020, "2025-01", "110 111 112 113 114 115 116 117 118 119 120 121")
+      + wages(2025, "2026-11", "108")
+    in_common = wages(2025, "2025-12", "104.8")
+    expect bills(price_from(tables, "head 2027-01-08", contract), "1197.92")
+    expect bills(price_from(tables + in_common, "head 2027-01-08", contract), "1197.56")
+  })
+}
+
+test "a series that's older than the contract's is never used" with scenarios {
+  with_demo(() => {
+    tables = risen_wages + wages(2015, "2024-01", "120") + wages(2015, "2024-11", "150")
+    expect bills(price_from(tables), "1080.00")
+    expect price_from(tables.replace(wages(2020, "2024-01", "100"), ""))
+      == stopped(1, "wages (2020=100) has no value for 2024-01")
+  })
+}
+
+test "the first deliveries need the base month's value, in spite of the lag" with scenarios {
+  with_demo(() => {
+    tables = header + wages(2020, "2023-11", "99 99.5")
+    expect price_from(tables, "head 2024-01-15")
+      == stopped(1, "wages (2020=100) has no value for 2024-01")
+    expect bills(price_from(tables + wages(2020, "2024-01", "100"), "head 2024-01-15"), "1000.00")
+  })
+}
+
+test "an id is listed unaltered, 1.250 is EUR 1.25, and the last --quantity counts" with scenarios {
+  with_demo(() => {
+    contract = contract_json([product_json("=1+1", "1.250", 80)])
+    expect price_from(risen_wages, "--price-list 2025-01-15", contract)
+      == CommandResult { stdout: "product;original_price;price\n=1+1;1,25;1,35\n" }
+    expect price_from(risen_wages, "=1+1 2025-01-15 --quantity 2 --quantity 3", contract).stdout
+      .contains("Invoice: 3 × EUR 1.35 = EUR 4.05\n")
   })
 }

@@ -1,7 +1,7 @@
 import ./limits { Limits, Threshold }
 import ./samples {
-  contract_for, date, market, november_market, rows, signal_head, tables_with, unreviewed_contract,
-  wage_head, wages,
+  contract_for, date, market, november_market, novembers, rows, signal_head, tables_with,
+  unreviewed_contract, wage_head, wages,
 }
 
 fn february_price(product: Product, tables: Tables) -> Price {
@@ -37,6 +37,18 @@ test "a share's limits apply to its index, before it's weighted" {
   product.shares[0].limits = Limits { threshold: Threshold { percent: 2, counts: :whole } }
   product.shares[1].limits = Limits { max_rise: 10 }
   expect february_price(product, market("100 102", "100 150")) == 1030
+}
+
+test "two shares may follow one index, each with its own limits" {
+  share = Share { percent: 40, index: "wages", base_year: 2020 }
+  product = Product {
+    ..wage_head(),
+    shares: [Share { ..share, limits: Limits { max_rise: 2 } }, share],
+  }
+
+  published = tables_with([novembers("110")])
+  expect quote(unreviewed_contract([product]), published, product, date("2025-01-15")).unit_price
+    == 1048
 }
 
 test "a product's limits apply to the weighted total" {
@@ -221,6 +233,13 @@ test "the total of the shares' caps is rounded to six places, with a half going 
 
   expect rounded(product, "103", round_to: 13) == (1_015_000, 1_015_001, none)
   expect rounded(product, "90", round_to: 3) == (985_000, 985_002, :share_caps(-1.5))
+}
+
+test "a product's threshold isn't taken off the total of the shares' caps" {
+  limits = Limits { threshold: Threshold { percent: 1, counts: :excess } }
+  var product = wage_head(1030, on_wages: 100, limits: limits)
+  product.shares[0].limits = Limits { max_rise: 3 }
+  expect rounded(product, "110") == (1050.60, 1051, none)
 }
 
 test "the shares set no bound in a direction in which one of them has no cap" {
