@@ -449,15 +449,11 @@ def audit(order, contract, tables):
     return not missing
 
 
-for seed in range(1300):
+def audit_random_case(seed, features):
     rng = random.Random(seed)
     contract, tables = random_contract(rng), random_tables(rng)
-    if 500 <= seed < 950 or seed >= 1250:
-        contract = with_reviews(rng, contract)
-    if seed >= 750:
-        contract = with_rounding(rng, contract)
-    if seed >= 1150:
-        contract = with_capped_shares(rng, contract)
+    for add_feature in features:
+        contract = add_feature(rng, contract)
     due, delivered = rng.randint(BASE_MONTH, LAST_MONTH), rng.randint(BASE_MONTH, LAST_MONTH)
     order = Order(due, delivered, quantity=rng.randint(1, 500), is_excused=rng.random() < 0.2)
     assert audit(order, contract, tables)
@@ -467,3 +463,23 @@ for seed in range(1300):
     used = needed_rows(order, contract, series_spans(tables))
     del tables[rng.choice(sorted(used or tables))]
     audit(order, contract, tables)
+
+
+# Each kind of contract has a name, a number of cases, and what it adds to a plain contract.
+KINDS = [
+    ("plain", 500, []),
+    ("reviewed", 250, [with_reviews]),
+    ("reviewed and rounded", 200, [with_reviews, with_rounding]),
+    ("rounded", 200, [with_rounding]),
+    ("rounded, with capped shares", 100, [with_rounding, with_capped_shares]),
+    ("reviewed and rounded, with capped shares", 50, [with_reviews, with_rounding, with_capped_shares]),
+]
+
+seeds = itertools.count()
+for kind, count, features in KINDS:
+    for seed in itertools.islice(seeds, count):
+        try:
+            audit_random_case(seed, features)
+        except AssertionError:
+            print(f"The audit failed for seed {seed}, whose contract is {kind}.")
+            raise
