@@ -1,4 +1,5 @@
-// Prices deliveries under indexed supply contracts. This is all that other projects can use.
+// The library's entry point, which prices deliveries under indexed supply contracts. This is all
+// that other projects can use.
 pub module
 
 import time { Date }
@@ -19,8 +20,6 @@ import ./src/schedules
 import ./src/statements
 import ./src/steps
 import ./src/tables
-
-pub type Obstacle = quotes.Obstacle
 
 // Works out what a delivery costs, with every figure of the calculation.
 pub fn invoice(contract: Contract, tables: Tables, delivery: Delivery) -> Invoice fails Refusal {
@@ -90,6 +89,7 @@ pub type UnpricedProduct = price_lists.UnpricedProduct
 pub type PriceInForce = prices.PriceInForce
 pub type Basis = prices.Basis
 pub type Quote = quotes.Quote
+pub type Obstacle = quotes.Obstacle
 pub type Line = quotes.Line
 pub type LimitedChange = limits.LimitedChange
 pub type Movement = movements.Movement

@@ -18,13 +18,24 @@ pub spec fn as_of(contract: Contract, date: Date) -> Date {
 }
 
 // Whether the date is under the contract, and the tables have all that the price in force rests on.
-pub spec fn is_covered(contract: Contract, tables: Tables, product: Product, date: Date) -> Bool {
-  contract.base_month <= date.year_month()
-    and every day in formula_days(contract, date) { is_complete(contract, tables, product, day) }
+pub spec fn is_price_in_force_covered(
+  contract: Contract,
+  tables: Tables,
+  product: Product,
+  date: Date,
+) -> Bool {
+  contract.base_month <= date.year_month() and every day in formula_days(contract, date) {
+    is_formula_price_covered(contract, tables, product, day)
+  }
 }
 
 // Whether the date is under the contract, and the tables have all that its formula price rests on.
-pub spec fn is_complete(contract: Contract, tables: Tables, product: Product, date: Date) -> Bool {
+pub spec fn is_formula_price_covered(
+  contract: Contract,
+  tables: Tables,
+  product: Product,
+  date: Date,
+) -> Bool {
   has_periods(contract, date) and every share in product.shares {
     tables.chain(share.index, share.base_year) is some(chain)
       and has_levels(chain, base_period(contract))
@@ -54,7 +65,7 @@ pub spec fn ordinary_factor(contract: Contract) -> Int {
   if contract.round_to is none { ordinary_growth } else { 2 * ordinary_growth }
 }
 
-pub spec fn has_ordinary_indexes(
+pub spec fn is_formula_price_ordinary(
   contract: Contract,
   tables: Tables,
   product: Product,
@@ -67,11 +78,13 @@ pub spec fn has_ordinary_indexes(
   }
 }
 
-pub spec fn has_ordinary_past(
+pub spec fn is_price_in_force_ordinary(
   contract: Contract,
   tables: Tables,
   product: Product,
   date: Date,
 ) -> Bool {
-  every day in formula_days(contract, date) { has_ordinary_indexes(contract, tables, product, day) }
+  every day in formula_days(contract, date) {
+    is_formula_price_ordinary(contract, tables, product, day)
+  }
 }

@@ -3,7 +3,8 @@ import time { Date, YearMonth }
 import ./amounts { Price, hundred_percent }
 import ./contracts { Contract, Product }
 import ./coverage {
-  formula_days, has_ordinary_past, is_complete, is_covered, ordinary_factor, ordinary_order,
+  formula_days, is_formula_price_covered, is_price_in_force_covered, is_price_in_force_ordinary,
+  ordinary_factor, ordinary_order,
 }
 import ./quotes { Quote, is_within_share_caps, quote }
 import ./rounding { is_round }
@@ -72,9 +73,12 @@ pub fn history_until(contract: Contract, tables: Tables, product: Product, date:
   // If an index value is missing, there's no history. Otherwise there is, unless it's enormous.
   spec days = formula_days(contract, date)
 
-  claim if is_covered(contract, tables, product, date) { succeeds or fails :too_large }
+  claim if is_price_in_force_covered(contract, tables, product, date) {
+    succeeds or fails :too_large
+  }
+
   claim if succeeds and result is not none {
-    every day in days { is_complete(contract, tables, product, day) }
+    every day in days { is_formula_price_covered(contract, tables, product, day) }
   }
 
   // Every price is round, or is the original.
@@ -89,8 +93,8 @@ pub fn history_until(contract: Contract, tables: Tables, product: Product, date:
     every review in history.reviews { is_within_caps(review.step.after, product) }
   }
 
-  claim if is_covered(contract, tables, product, date)
-      and has_ordinary_past(contract, tables, product, date)
+  claim if is_price_in_force_covered(contract, tables, product, date)
+      and is_price_in_force_ordinary(contract, tables, product, date)
       and product.price <= ordinary_order {
     succeeds
       and if result is some(history) {
@@ -118,8 +122,8 @@ pub fn history_until(contract: Contract, tables: Tables, product: Product, date:
     }
 
     invariant every review in reviews { is_within_caps(review.step.after, product) }
-    invariant if is_covered(contract, tables, product, date)
-        and has_ordinary_past(contract, tables, product, date)
+    invariant if is_price_in_force_covered(contract, tables, product, date)
+        and is_price_in_force_ordinary(contract, tables, product, date)
         and product.price <= ordinary_order {
       every review in reviews {
         review.step.after.units <= ordinary_factor(contract) * product.price.units

@@ -1,11 +1,12 @@
-// The library's entry point: what a delivery costs, and why.
+// Works out what a delivery costs, and keeps the figures that show why.
 part proofs/unchanged
 
 import time { Date, YearMonth }
 import ./amounts { Euros, Price }
 import ./contracts { Contract, Lag, Name, Product, Share }
 import ./coverage {
-  as_of, has_ordinary_past, has_unchanged_indexes, is_covered, ordinary_factor, ordinary_order,
+  as_of, has_unchanged_indexes, is_price_in_force_covered, is_price_in_force_ordinary,
+  ordinary_factor, ordinary_order,
 }
 import ./histories { History, history_until }
 import ./prices { PriceInForce, price_from, price_in_force }
@@ -59,14 +60,16 @@ pub fn invoice(contract: Contract, tables: Tables, delivery: Delivery) -> Invoic
   spec dates = delivery.dates_to_price()
 
   claim if succeeds {
-    every date in dates { is_covered(contract, tables, result.product, date) }
+    every date in dates {
+      is_price_in_force_covered(contract, tables, result.product, date)
+    }
   }
 
   claim every ordered in contract.products {
     if ordered.id == delivery.product_id
-        and (every date in dates { is_covered(contract, tables, ordered, date) }) {
+        and (every date in dates { is_price_in_force_covered(contract, tables, ordered, date) }) {
       is_ordinary = ordered.price.units * delivery.quantity <= ordinary_order.units
-        and every date in dates { has_ordinary_past(contract, tables, ordered, date) }
+        and every date in dates { is_price_in_force_ordinary(contract, tables, ordered, date) }
       succeeds or (fails :too_large and not is_ordinary)
     }
   }

@@ -1,5 +1,5 @@
 import ./contracts { Product, Share }
-import ./coverage { formula_days, has_ordinary_indexes, is_complete }
+import ./coverage { formula_days, is_formula_price_covered, is_formula_price_ordinary }
 import ./limits { Limits }
 import ./samples {
   contract_for, date, demo_contract, demo_indexes, market, month, novembers, signal_head,
@@ -116,13 +116,13 @@ test "an early delivery needs no review that comes after it" {
 
 // A claim says nothing of tables that don't meet its condition. These tests show that real ones do.
 
-test "the demo's data counts as complete and ordinary, until its tables end" {
+test "the demo's data counts as covered and ordinary, until its tables end" {
   contract = Contract.from_json(demo_contract)
   published = Tables.from_csv(demo_indexes)
   product = contract.products[each(0, 1)]
-  claim is_complete(contract, published, product, date("2026-04-30"))
-  claim has_ordinary_indexes(contract, published, product, date("2026-04-30"))
-  claim not is_complete(contract, published, product, date("2026-05-01"))
+  claim is_formula_price_covered(contract, published, product, date("2026-04-30"))
+  claim is_formula_price_ordinary(contract, published, product, date("2026-04-30"))
+  claim not is_formula_price_covered(contract, published, product, date("2026-05-01"))
 }
 
 test "under reviews, a date rests on each review so far, and takes the indexes as of the latest" {
@@ -130,9 +130,9 @@ test "under reviews, a date rests on each review so far, and takes the indexes a
   head = contract.products[0]
   published = tables_with([novembers("110 100")])
   claim formula_days(contract, date("2026-12-31")) == [date("2025-01-01"), date("2026-01-01")]
-  claim is_covered(contract, published, head, date("2026-12-31"))
-  claim has_ordinary_past(contract, published, head, date("2026-12-31"))
-  claim not is_covered(contract, published, head, date("2027-01-01"))
+  claim is_price_in_force_covered(contract, published, head, date("2026-12-31"))
+  claim is_price_in_force_ordinary(contract, published, head, date("2026-12-31"))
+  claim not is_price_in_force_covered(contract, published, head, date("2027-01-01"))
   claim not has_unchanged_indexes(contract, published, head, as_of(contract, date("2025-12-31")))
   claim has_unchanged_indexes(contract, published, head, as_of(contract, date("2026-12-31")))
 }

@@ -50,11 +50,11 @@ pub fn measure(chain: [Series], base_months: [YearMonth], months: [YearMonth]) -
   }
 
   // There's a change just when the tables have all that it needs, unless it's enormous.
-  spec is_complete = has_levels(chain, base_months) and has_levels(chain, months)
+  spec is_covered = has_levels(chain, base_months) and has_levels(chain, months)
 
-  claim if succeeds { is_complete }
-  claim if is_complete { succeeds or fails :too_large }
-  claim if is_complete and moves_ordinarily(chain, base_months, months) {
+  claim if succeeds { is_covered }
+  claim if is_covered { succeeds or fails :too_large }
+  claim if is_covered and moves_ordinarily(chain, base_months, months) {
     succeeds and result.change <= ordinary_change
   }
 

@@ -6,8 +6,8 @@ import time { Date, YearMonth }
 import ./amounts { Price }
 import ./contracts { Contract, Product }
 import ./coverage {
-  as_of, formula_days, has_ordinary_past, has_unchanged_indexes, is_complete, is_covered,
-  ordinary_factor, ordinary_order,
+  as_of, formula_days, has_unchanged_indexes, is_formula_price_covered, is_price_in_force_covered,
+  is_price_in_force_ordinary, ordinary_factor, ordinary_order,
 }
 import ./histories { History, are_reviews, history_until, is_within_caps }
 import ./quotes { Quote, quote }
@@ -40,10 +40,13 @@ pub fn price_in_force(
   }
 
   // If an index value is missing, there's no price. Otherwise there is, unless it's enormous.
-  claim if succeeds { is_covered(contract, tables, product, date) }
-  claim if is_covered(contract, tables, product, date) { succeeds or fails :too_large }
-  claim if is_covered(contract, tables, product, date)
-      and has_ordinary_past(contract, tables, product, date)
+  claim if succeeds { is_price_in_force_covered(contract, tables, product, date) }
+  claim if is_price_in_force_covered(contract, tables, product, date) {
+    succeeds or fails :too_large
+  }
+
+  claim if is_price_in_force_covered(contract, tables, product, date)
+      and is_price_in_force_ordinary(contract, tables, product, date)
       and product.price <= ordinary_order {
     succeeds and result.unit_price.units <= ordinary_factor(contract) * product.price.units
   }
@@ -95,7 +98,7 @@ pub fn price_from(
     contract.reviews is none
   }
 
-  claim if succeeds { is_covered(contract, tables, product, date) }
+  claim if succeeds { is_price_in_force_covered(contract, tables, product, date) }
   claim if succeeds and has_unchanged_indexes(contract, tables, product, as_of(contract, date)) {
     result.unit_price == product.price
   }
@@ -111,7 +114,7 @@ pub fn price_from(
 
   prove every number, day in formula_days(contract, date) {
     past.reviews[number].formula == quote(contract, tables, product, day)
-      and is_complete(contract, tables, product, day)
+      and is_formula_price_covered(contract, tables, product, day)
   }
 
   latest = past.reviews[..past.schedule.count_by(date)].last()

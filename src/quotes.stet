@@ -5,7 +5,8 @@ import time { Date, YearMonth }
 import ./amounts { Change, Euros, Percent, Price, hundred_percent }
 import ./contracts { Contract, Product, Share }
 import ./coverage {
-  has_ordinary_indexes, has_unchanged_indexes, is_complete, ordinary_factor, ordinary_order,
+  has_unchanged_indexes, is_formula_price_covered, is_formula_price_ordinary, ordinary_factor,
+  ordinary_order,
 }
 import ./fractions { is_rounding }
 import ./levels { has_levels, moves_ordinarily }
@@ -101,10 +102,13 @@ spec fn weighted_falls(shares: [Share]) -> Int {
 
 pub fn quote(contract: Contract, tables: Tables, product: Product, date: Date) -> Quote {
   // If an index value is missing, there's no price. Otherwise there is, unless it's enormous.
-  claim if succeeds { is_complete(contract, tables, product, date) }
-  claim if is_complete(contract, tables, product, date) { succeeds or fails :too_large }
-  claim if is_complete(contract, tables, product, date)
-      and has_ordinary_indexes(contract, tables, product, date)
+  claim if succeeds { is_formula_price_covered(contract, tables, product, date) }
+  claim if is_formula_price_covered(contract, tables, product, date) {
+    succeeds or fails :too_large
+  }
+
+  claim if is_formula_price_covered(contract, tables, product, date)
+      and is_formula_price_ordinary(contract, tables, product, date)
       and product.price <= ordinary_order {
     succeeds and result.unit_price.units <= ordinary_factor(contract) * product.price.units
   }
@@ -185,11 +189,11 @@ pub fn quote(contract: Contract, tables: Tables, product: Product, date: Date) -
   base = base_months(contract)
   current = delivery_months(contract, date)
 
-  // These are the months that is_complete is about.
+  // These are the months that is_formula_price_covered is about.
   prove base == months.base_period(contract) and current == months.current_period(contract, date)
 
   // So every line has what it needs. Without this step, the search is long.
-  prove if is_complete(contract, tables, product, date) {
+  prove if is_formula_price_covered(contract, tables, product, date) {
     every share in product.shares {
       tables.chain(share.index, share.base_year) is some(chain)
         and has_levels(chain, base)

@@ -81,7 +81,7 @@ pub proof fn rebasing_alone_returns_the_original_price(
   claim if invoice(contract, tables, delivery) returns bill { bill.unit_price == product.price }
 
   prove every date in delivery.dates_to_price() {
-    if is_covered(contract, tables, product, date) {
+    if is_price_in_force_covered(contract, tables, product, date) {
       has_unchanged_indexes(contract, tables, product, as_of(contract, date))
     }
   } by {
