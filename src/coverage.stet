@@ -1,8 +1,7 @@
 // What the tables hold for a product on some date, for claims. Nothing here runs.
 import time { Date }
-import ./amounts { Euros }
 import ./contracts { Contract, Product }
-import ./levels { has_levels, is_unchanged, moves_ordinarily, ordinary_growth }
+import ./levels { has_levels, is_unchanged }
 import ./months { base_period, current_period, has_periods }
 import ./tables { Tables }
 
@@ -53,38 +52,5 @@ pub spec fn has_unchanged_indexes(
     if tables.chain(share.index, share.base_year) is some(chain) {
       is_unchanged(chain, base_period(contract), current_period(contract, date))
     }
-  }
-}
-
-// No real order comes near this, at its original price.
-pub const ordinary_order: Euros = 1_000_000_000_000
-
-// How many times its original a price can be, on ordinary indexes. Rounding a half up may double
-// it.
-pub spec fn ordinary_factor(contract: Contract) -> Int {
-  if contract.round_to is none { ordinary_growth } else { 2 * ordinary_growth }
-}
-
-pub spec fn is_formula_price_ordinary(
-  contract: Contract,
-  tables: Tables,
-  product: Product,
-  date: Date,
-) -> Bool {
-  every share in product.shares {
-    if tables.chain(share.index, share.base_year) is some(chain) {
-      moves_ordinarily(chain, base_period(contract), current_period(contract, date))
-    }
-  }
-}
-
-pub spec fn is_price_in_force_ordinary(
-  contract: Contract,
-  tables: Tables,
-  product: Product,
-  date: Date,
-) -> Bool {
-  every day in formula_days(contract, date) {
-    is_formula_price_ordinary(contract, tables, product, day)
   }
 }

@@ -2,10 +2,8 @@
 import time { Date, YearMonth }
 import ./amounts { Price, hundred_percent }
 import ./contracts { Contract, Product }
-import ./coverage {
-  formula_days, is_formula_price_covered, is_price_in_force_covered, is_price_in_force_ordinary,
-  ordinary_factor, ordinary_order,
-}
+import ./coverage { formula_days, is_formula_price_covered, is_price_in_force_covered }
+import ./ordinary { is_price_in_force_ordinary, ordinary_factor, ordinary_order }
 import ./quotes { Quote, is_within_share_caps, quote }
 import ./rounding { is_round }
 import ./schedules { Schedule }

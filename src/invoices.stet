@@ -4,11 +4,9 @@ part proofs/unchanged
 import time { Date, YearMonth }
 import ./amounts { Euros, Price }
 import ./contracts { Contract, Lag, Name, Product, Share }
-import ./coverage {
-  as_of, has_unchanged_indexes, is_price_in_force_covered, is_price_in_force_ordinary,
-  ordinary_factor, ordinary_order,
-}
+import ./coverage { as_of, has_unchanged_indexes, is_price_in_force_covered }
 import ./histories { History, history_until }
+import ./ordinary { is_price_in_force_ordinary, ordinary_factor, ordinary_order }
 import ./prices { PriceInForce, price_from, price_in_force }
 import ./refusals { Refusal }
 import ./rounding { Increment }

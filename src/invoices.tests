@@ -1,6 +1,7 @@
 import ./contracts { Product, Share }
-import ./coverage { formula_days, is_formula_price_covered, is_formula_price_ordinary }
+import ./coverage { formula_days, is_formula_price_covered }
 import ./limits { Limits }
+import ./ordinary { is_formula_price_ordinary }
 import ./samples {
   contract_for, date, demo_contract, demo_indexes, market, month, novembers, signal_head,
   tables_with, wage_chain, wage_head, wages, yearly_contract,

@@ -111,19 +111,6 @@ pub spec fn has_levels(chain: [Series], months: [YearMonth]) -> Bool {
   every month in months { has_level(chain, month) }
 }
 
-// These bounds are far beyond any real index. Within them, nothing is refused as too large.
-const ordinary_points: Points = 1_000_000_000_000
-pub const ordinary_growth = 1000
-
-pub spec fn has_ordinary_values(series: Series) -> Bool {
-  every _, value in series.values { value <= ordinary_points }
-}
-
-pub spec fn moves_ordinarily(chain: [Series], base: [YearMonth], current: [YearMonth]) -> Bool {
-  growth(chain, base, current).is_at_most(ordinary_growth)
-    and every series in chain { has_ordinary_values(series) }
-}
-
 // A series is reached by way of every earlier one that took over.
 pub proof fn earlier_links_are_needed(chain: [Series], earlier: Int, at: Int) {
   require 0 <= earlier <= at < chain.size, has_scale(chain, at)

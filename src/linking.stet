@@ -7,9 +7,10 @@ part proofs/rebasing
 import time { Year, YearMonth }
 import ./fractions { Fraction }
 import ./levels {
-  can_link, has_level, has_ordinary_values, has_scale, has_year, linked_level, link_ratio, overlap,
-  points, predecessor, scale, source, total_of_first,
+  can_link, has_level, has_scale, has_year, linked_level, link_ratio, overlap, points, predecessor,
+  scale, source, total_of_first,
 }
+import ./ordinary { has_ordinary_values }
 import ./ratios { Ratio }
 import ./refusals { Refusal }
 import ./tables { IndexValue, Points, Series }

@@ -2,17 +2,13 @@
 import time { YearMonth }
 import ./amounts { Change, Percent, hundred_percent }
 import ./fractions { Fraction, is_rounding }
-import ./levels {
-  growth, has_levels, has_ordinary_values, is_unchanged, linked_level, mean_level, moves_ordinarily,
-  ordinary_growth,
-}
+import ./levels { growth, has_levels, is_unchanged, linked_level, mean_level }
 import ./linking { Reading, read_month }
+import ./ordinary { has_ordinary_values, moves_ordinarily, ordinary_change, ordinary_growth }
 import ./ratios { Ratio, mean_of, sum_of }
 import ./refusals { Refusal }
 import ./tables { Series }
 import ./underlying { Underlying }
-
-pub const ordinary_change: Change = hundred_percent * (ordinary_growth - 1)
 
 // Some months' values, and their exact mean on the contract's base year.
 pub data Average { readings: List<Reading>, level: Fraction }

@@ -7,9 +7,9 @@ import ./amounts { Price }
 import ./contracts { Contract, Product }
 import ./coverage {
   as_of, formula_days, has_unchanged_indexes, is_formula_price_covered, is_price_in_force_covered,
-  is_price_in_force_ordinary, ordinary_factor, ordinary_order,
 }
 import ./histories { History, are_reviews, history_until, is_within_caps }
+import ./ordinary { is_price_in_force_ordinary, ordinary_factor, ordinary_order }
 import ./quotes { Quote, quote }
 import ./refusals { Refusal }
 import ./rounding { is_round }

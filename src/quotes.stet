@@ -4,15 +4,16 @@
 import time { Date, YearMonth }
 import ./amounts { Change, Euros, Percent, Price, hundred_percent }
 import ./contracts { Contract, Product, Share }
-import ./coverage {
-  has_unchanged_indexes, is_formula_price_covered, is_formula_price_ordinary, ordinary_factor,
-  ordinary_order,
-}
+import ./coverage { has_unchanged_indexes, is_formula_price_covered }
 import ./fractions { is_rounding }
-import ./levels { has_levels, moves_ordinarily }
+import ./levels { has_levels }
 import ./limits { LimitedChange }
 import ./months { base_months, delivery_months }
-import ./movements { Movement, measure, ordinary_change }
+import ./movements { Movement, measure }
+import ./ordinary {
+  is_formula_price_ordinary, moves_ordinarily, ordinary_change, ordinary_factor, ordinary_growth,
+  ordinary_order,
+}
 import ./refusals { Refusal }
 import ./rounding { Increment, is_close, is_round, nearest_multiple, round_back }
 import ./tables { Tables }
@@ -220,7 +221,7 @@ fn unrounded_quote(product: Product, date: Date, take lines: List<Line>) -> Quot
   claim succeeds or fails :too_large
   claim if (every line in lines { line.change.counted <= ordinary_change })
       and product.price <= ordinary_order {
-    succeeds and result.to_the_cent.units <= levels.ordinary_growth * product.price.units
+    succeeds and result.to_the_cent.units <= ordinary_growth * product.price.units
   }
 
   claim if succeeds {
@@ -242,7 +243,7 @@ fn unrounded_quote(product: Product, date: Date, take lines: List<Line>) -> Quot
   change = product.limits.apply(total_change(product, lines))
   to_the_cent = in_euros(adjusted(product.price, change.counted))
   prove if change.counted <= ordinary_change {
-    to_the_cent.units <= levels.ordinary_growth * product.price.units
+    to_the_cent.units <= ordinary_growth * product.price.units
   }
 
   prove is_within_share_caps(to_the_cent.units, product) by {
