@@ -1,6 +1,6 @@
 // The price that's in force on a date. It's that day's formula price, unless the contract has
 // reviews.
-part proofs/cents, proofs/standing, proofs/unweighted
+part proofs/agreeing, proofs/cents, proofs/standing, proofs/unweighted
 
 import time { Date, YearMonth }
 import ./amounts { Price }

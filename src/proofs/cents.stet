@@ -1,8 +1,6 @@
 // A `round_to` of 0.01 gives the same prices as none. Nothing here runs.
 part of prices
 
-import ../histories { Review }
-
 pub proof fn rounding_to_a_cent_changes_no_price(
   contract: Contract,
   tables: Tables,
@@ -21,35 +19,17 @@ pub proof fn rounding_to_a_cent_changes_no_price(
 
   if history_until(contract, tables, product, date) returns some(plain) {
     if history_until(in_cents, tables, product, date) returns some(rounded) {
-      steps_agree(
-        contract, tables, product, plain.schedule, plain.reviews, rounded.reviews,
-        plain.reviews.size,
-      )
+      prove every number, review in plain.reviews {
+        rounded.reviews[number].formula.unit_price == review.formula.unit_price
+      } by {
+        formula_prices_agree(contract, tables, product, plain.schedule.day(number))
+      }
+
+      steps_agree(contract, in_cents, tables, tables, product, plain, rounded, plain.reviews.size)
     }
   }
 
   formula_prices_agree(contract, tables, product, date)
-}
-
-proof fn steps_agree(
-  contract: Contract,
-  tables: Tables,
-  product: Product,
-  schedule: Schedule,
-  plain: [Review],
-  rounded: [Review],
-  count: Int,
-) {
-  require contract.round_to is none, 0 <= count <= plain.size, count <= rounded.size
-  require are_reviews(plain, schedule, contract, tables, product)
-  require are_reviews(rounded, schedule, Contract { ..contract, round_to: 0.01 }, tables, product)
-  decreases count
-  claim if count > 0 { rounded[count - 1].step.after == plain[count - 1].step.after }
-
-  if count > 0 {
-    steps_agree(contract, tables, product, schedule, plain, rounded, count - 1)
-    formula_prices_agree(contract, tables, product, schedule.day(count - 1))
-  }
 }
 
 proof fn formula_prices_agree(contract: Contract, tables: Tables, product: Product, date: Date) {

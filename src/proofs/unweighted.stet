@@ -29,48 +29,17 @@ pub proof fn an_unweighted_index_changes_no_price(
 
   if history_until(contract, tables, product, date) returns some(past) {
     if history_until(contract, others, product, date) returns some(other) {
-      it_changes_no_step(
-        contract, tables, others, product, past.schedule, past.reviews, other.reviews,
-        past.reviews.size,
-      )
+      prove every number, review in past.reviews {
+        other.reviews[number].formula.unit_price == review.formula.unit_price
+      } by {
+        it_changes_no_formula_price(contract, tables, others, product, past.schedule.day(number))
+      }
+
+      steps_agree(contract, contract, tables, others, product, past, other, past.reviews.size)
     }
   }
 
   it_changes_no_formula_price(contract, tables, others, product, date)
-}
-
-proof fn it_changes_no_step(
-  contract: Contract,
-  tables: Tables,
-  others: Tables,
-  product: Product,
-  schedule: Schedule,
-  reviews: [Review],
-  other_reviews: [Review],
-  count: Int,
-) {
-  require agree_where_weighted(tables, others, product)
-  require 0 <= count <= reviews.size, count <= other_reviews.size
-  require are_reviews(reviews, schedule, contract, tables, product)
-  require are_reviews(other_reviews, schedule, contract, others, product)
-  decreases count
-  claim if count > 0 {
-    other_reviews[count - 1].step.after == reviews[count - 1].step.after
-  }
-
-  if count > 0 {
-    it_changes_no_step(
-      contract,
-      tables,
-      others,
-      product,
-      schedule,
-      reviews,
-      other_reviews,
-      count - 1,
-    )
-    it_changes_no_formula_price(contract, tables, others, product, schedule.day(count - 1))
-  }
 }
 
 proof fn it_changes_no_formula_price(
