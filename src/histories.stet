@@ -1,10 +1,11 @@
 // Takes a product's price through each of its reviews, from the original price on.
 import time { Date, YearMonth }
-import ./amounts { Price, hundred_percent }
+import ./amounts { Price }
+import ./caps { is_within_caps }
 import ./contracts { Contract, Product }
 import ./coverage { formula_days, is_formula_price_covered, is_price_in_force_covered }
 import ./ordinary { is_price_in_force_ordinary, ordinary_factor, ordinary_order }
-import ./quotes { Quote, is_within_share_caps, quote }
+import ./quotes { Quote, quote }
 import ./rounding { is_round }
 import ./schedules { Schedule }
 import ./steps { ReviewLimits, Step }
@@ -33,16 +34,6 @@ pub spec fn are_reviews(
       and review.step
         == limits.step(product.price, before, review.formula.unit_price, contract.round_to)
   }
-}
-
-// Whether a price keeps to the product's own caps and to its shares', to the nearest cent.
-pub spec fn is_within_caps(price: Price, product: Product) -> Bool {
-  one = hundred_percent.units
-  moved = (price.units - product.price.units) * one
-  not (product.limits.max_rise is some(rise) and moved > product.price.units * rise.units + one / 2)
-    and not (product.limits.max_fall is some(fall)
-      and -moved > product.price.units * fall.units + one / 2)
-    and is_within_share_caps(price.units, product)
 }
 
 // Returns none if the contract has no reviews.
@@ -88,7 +79,7 @@ pub fn history_until(contract: Contract, tables: Tables, product: Product, date:
 
   // What bounds every formula price bounds every price in force.
   claim if succeeds and result is some(history) {
-    every review in history.reviews { is_within_caps(review.step.after, product) }
+    every review in history.reviews { is_within_caps(review.step.after.units, product) }
   }
 
   claim if is_price_in_force_covered(contract, tables, product, date)
@@ -119,7 +110,7 @@ pub fn history_until(contract: Contract, tables: Tables, product: Product, date:
       is_round(review.step.after, contract.round_to) or review.step.after == product.price
     }
 
-    invariant every review in reviews { is_within_caps(review.step.after, product) }
+    invariant every review in reviews { is_within_caps(review.step.after.units, product) }
     invariant if is_price_in_force_covered(contract, tables, product, date)
         and is_price_in_force_ordinary(contract, tables, product, date)
         and product.price <= ordinary_order {

@@ -4,11 +4,12 @@ part proofs/agreeing, proofs/cents, proofs/standing, proofs/unweighted
 
 import time { Date, YearMonth }
 import ./amounts { Price }
+import ./caps { is_within_caps }
 import ./contracts { Contract, Product }
 import ./coverage {
   as_of, formula_days, has_unchanged_indexes, is_formula_price_covered, is_price_in_force_covered,
 }
-import ./histories { History, are_reviews, history_until, is_within_caps }
+import ./histories { History, are_reviews, history_until }
 import ./ordinary { is_price_in_force_ordinary, ordinary_factor, ordinary_order }
 import ./quotes { Quote, quote }
 import ./refusals { Refusal }
@@ -65,7 +66,7 @@ pub fn price_in_force(
   }
 
   // The rules for formula prices hold too, taking the indexes as of the latest review.
-  claim if succeeds { is_within_caps(result.unit_price, product) }
+  claim if succeeds { is_within_caps(result.unit_price.units, product) }
   claim if succeeds {
     is_round(result.unit_price, contract.round_to) or result.unit_price == product.price
   }

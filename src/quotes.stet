@@ -3,6 +3,7 @@
 //     price = original price × (fixed share + Σ share × current index / base index)
 import time { Date, YearMonth }
 import ./amounts { Change, Euros, Percent, Price, hundred_percent }
+import ./caps { is_within_caps, total_cap, weighting_keeps_to_caps }
 import ./contracts { Contract, Product, Share }
 import ./coverage { has_unchanged_indexes, is_formula_price_covered }
 import ./fractions { is_rounding }
@@ -19,7 +20,7 @@ import ./rounding { Increment, is_close, is_round, nearest_multiple, round_back 
 import ./tables { Tables }
 
 // The factor 1, in the units of a Percent.
-const one = hundred_percent.units
+pub const one = hundred_percent.units
 
 pub data Line { share: Share, movement: Movement, change: LimitedChange }
 
@@ -50,55 +51,14 @@ pub spec fn Quote.follows_formula(self, product: Product) -> Bool {
 
 // Whether the price to the cent and the limits would let the rounded price be this many cents.
 pub spec fn Quote.allows(self, cents: Int, product: Product) -> Bool {
-  limits = product.limits
-  original = product.price.units
-  moved = (cents - original) * one
+  moved = cents - product.price.units
   if moved == 0 { return true }
 
   (if moved > 0 { @to_the_cent > product.price } else { @to_the_cent < product.price })
     and (cents > 0 or @to_the_cent == 0)
-    and not (limits.threshold is some(threshold) and @change.measured.abs() <= threshold.percent)
-    and not (limits.max_rise is some(rise) and moved > original * rise.units + one / 2)
-    and not (limits.max_fall is some(fall) and -moved >= original * fall.units + one / 2)
-    and is_within_share_caps(cents, product)
-}
-
-// Whether a price of this many cents keeps to the weighted totals of the shares' caps, as it would
-// to a product's caps.
-pub spec fn is_within_share_caps(cents: Int, product: Product) -> Bool {
-  opaque
-
-  original = product.price.units
-  moved = (cents - original) * one
-  not (total_max_rise(product.shares) is some(rise) and moved > original * rise + one / 2)
-    and not (total_max_fall(product.shares) is some(fall) and -moved >= original * fall + one / 2)
-}
-
-// These two are in the units of a Percent. Each is rounded as a change is, with a half going up.
-spec fn total_max_rise(shares: [Share]) -> Int? {
-  opaque
-
-  claim if result is some(rise) { rise >= 0 }
-
-  if shares.any(share => share.percent > 0 and share.limits.max_rise is none) { return none }
-  (one / 2 + weighted_rises(shares)).floor_div(one)
-}
-
-spec fn total_max_fall(shares: [Share]) -> Int? {
-  opaque
-
-  claim if result is some(fall) { fall >= 0 }
-
-  if shares.any(share => share.percent > 0 and share.limits.max_fall is none) { return none }
-  -((one / 2 - weighted_falls(shares)).floor_div(one))
-}
-
-spec fn weighted_rises(shares: [Share]) -> Int {
-  shares.sum(share => share.percent.units * (share.limits.max_rise else 0).units)
-}
-
-spec fn weighted_falls(shares: [Share]) -> Int {
-  shares.sum(share => share.percent.units * (share.limits.max_fall else 0).units)
+    and not (product.limits.threshold is some(threshold)
+      and @change.measured.abs() <= threshold.percent)
+    and is_within_caps(cents, product)
 }
 
 pub fn quote(contract: Contract, tables: Tables, product: Product, date: Date) -> Quote {
@@ -172,17 +132,7 @@ pub fn quote(contract: Contract, tables: Tables, product: Product, date: Date) -
   }
 
   // It stays within its caps, to the nearest cent, and doesn't move within its threshold.
-  claim if succeeds { is_within_share_caps(result.unit_price.units, product) }
-  claim if succeeds and product.limits.max_rise is some(rise) {
-    (result.unit_price.units - product.price.units) * one
-      <= product.price.units * rise.units + one / 2
-  }
-
-  claim if succeeds and product.limits.max_fall is some(fall) {
-    (product.price.units - result.unit_price.units) * one
-      <= product.price.units * fall.units + one / 2
-  }
-
+  claim if succeeds { is_within_caps(result.unit_price.units, product) }
   claim if succeeds and product.limits.threshold is some(threshold) {
     result.change.measured.abs() > threshold.percent or result.unit_price == product.price
   }
@@ -246,9 +196,7 @@ fn unrounded_quote(product: Product, date: Date, take lines: List<Line>) -> Quot
     to_the_cent.units <= ordinary_growth * product.price.units
   }
 
-  prove is_within_share_caps(to_the_cent.units, product) by {
-    weighting_keeps_to_caps(product, lines)
-  }
+  prove is_within_caps(to_the_cent.units, product) by { weighting_keeps_to_caps(product, lines) }
 
   Quote { date, lines, change, to_the_cent, obstacle: none, unit_price: to_the_cent }
 }
@@ -346,7 +294,7 @@ pub spec fn weighted_changes(lines: [Line]) -> Int {
   lines.sum(line => line.share.percent.units * line.change.counted.units)
 }
 
-fn total_change(product: Product, lines: [Line]) -> Change {
+pub fn total_change(product: Product, lines: [Line]) -> Change {
   proved require lines.size == product.shares.size,
     every at, line in lines { line.share == product.shares[at] }
 
@@ -370,49 +318,6 @@ fn total_change(product: Product, lines: [Line]) -> Change {
   Percent.units(Int(round_millionths(weighted_total(product, lines)) - one))
 }
 
-type Direction = up | down
-
-// The weighted total with every share at its cap. It's none if a share above 0% has no such cap.
-fn total_cap(product: Product, direction: Direction) -> Change? {
-  claim never panics
-
-  spec bound = if direction is :up {
-    total_max_rise(product.shares)
-  } else {
-    total_max_fall(product.shares)
-  }
-
-  claim if result is some(total) {
-    bound == if direction is :up { total.units } else { -total.units }
-  } else {
-    bound is none
-  }
-
-  shares = product.shares
-  if shares.any(share => share.percent > 0 and cap_of(share, direction) is none) { return none }
-
-  var total = factor(0) * product.fixed_percent.units
-  for at, share in shares {
-    spec done = shares[..at]
-    spec weight = product.fixed_percent.units + done.sum(each => each.percent.units)
-
-    invariant 0 <= total <= (one + Int.max_value()) * weight
-    invariant total
-      == one * weight + if direction is :up { weighted_rises(done) } else { -weighted_falls(done) }
-
-    total += factor(cap_of(share, direction) else 0) * share.percent.units
-  }
-
-  Percent.units(Int(round_millionths(total) - one))
-}
-
-fn cap_of(share: Share, direction: Direction) -> Change? {
-  match direction {
-    :up => try share.limits.max_rise
-    :down => -(try share.limits.max_fall)
-  }
-}
-
 // The result is in cents, since it may be too large for Euros.
 fn adjusted(price: Price, change: Change) -> i128 {
   claim is_rounding(result, price.units * (one + change.units), one)
@@ -422,7 +327,7 @@ fn adjusted(price: Price, change: Change) -> i128 {
 
 fn in_euros(cents: i128) -> Euros { Euros.units(Int.of(cents) else fail Refusal.too_large) }
 
-fn round_millionths(millionths: i128) -> i128 {
+pub fn round_millionths(millionths: i128) -> i128 {
   require millionths >= 0
 
   (millionths + one / 2) / one
@@ -439,32 +344,6 @@ proof fn weighting_keeps_a_bound(product: Product, lines: [Line], bound: Int) {
       lines,
       line => line.share.percent.units * line.change.counted.units,
       line => bound * line.share.percent.units,
-    )
-  }
-}
-
-proof fn weighting_keeps_to_caps(product: Product, lines: [Line]) {
-  require lines.size == product.shares.size
-  require every at, line in lines { line.share == product.shares[at] }
-  require every line in lines { line.share.limits.allows(line.change.counted) }
-
-  spec total = total_change(product, lines).units
-
-  claim if total_max_rise(product.shares) is some(rise) { total <= rise } by {
-    // Each share's part of the total is at most its cap's part.
-    sum_le(
-      lines,
-      line => line.share.percent.units * line.change.counted.units,
-      line => line.share.percent.units * (line.share.limits.max_rise else 0).units,
-    )
-  }
-
-  claim if total_max_fall(product.shares) is some(fall) { -total <= fall } by {
-    // And it's at least that part, for a cap on its fall.
-    sum_le(
-      lines,
-      line => -(line.share.percent.units * (line.share.limits.max_fall else 0).units),
-      line => line.share.percent.units * line.change.counted.units,
     )
   }
 }
