@@ -5,12 +5,14 @@ pub module
 import time { Date }
 import ./src/amounts
 import ./src/contracts
+import ./src/formulas
 import ./src/fractions
 import ./src/histories
 import ./src/invoices
 import ./src/limits
 import ./src/linking
 import ./src/movements
+import ./src/obstacles
 import ./src/price_lists
 import ./src/prices
 import ./src/quotes
@@ -89,8 +91,8 @@ pub type UnpricedProduct = price_lists.UnpricedProduct
 pub type PriceInForce = prices.PriceInForce
 pub type Basis = prices.Basis
 pub type Quote = quotes.Quote
-pub type Obstacle = quotes.Obstacle
-pub type Line = quotes.Line
+pub type Obstacle = obstacles.Obstacle
+pub type Line = formulas.Line
 pub type LimitedChange = limits.LimitedChange
 pub type Movement = movements.Movement
 pub type Average = movements.Average

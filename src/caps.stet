@@ -2,8 +2,8 @@
 // direction in which all of its shares are capped.
 import ./amounts { Change, Percent }
 import ./contracts { Product, Share }
+import ./formulas { Line, factor, one, round_millionths, total_change }
 import ./limits { Limits }
-import ./quotes { Line, factor, one, round_millionths, total_change }
 
 pub type Direction = up | down
 

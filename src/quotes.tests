@@ -1,4 +1,9 @@
+import time { YearMonth }
+import ./amounts { Euros, Percent }
+import ./contracts { Share }
 import ./limits { Limits, Threshold }
+import ./refusals { Refusal }
+import ./rounding { Increment }
 import ./samples {
   contract_for, date, market, november_market, novembers, rows, signal_head, tables_with,
   unreviewed_contract, wage_head, wages,

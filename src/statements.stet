@@ -4,14 +4,16 @@ import time { Year }
 import unicode { Align, format_table }
 import ./amounts { Change, Percent }
 import ./contracts { Product }
+import ./formulas { Line, factor, weighted_total }
 import ./fractions { Fraction }
 import ./histories { History, Review }
 import ./invoices { Invoice }
 import ./limits { LimitedChange, Limits }
 import ./linking { Link, Reading }
 import ./movements { Average }
+import ./obstacles { Obstacle }
 import ./prices { PriceInForce }
-import ./quotes { Line, Obstacle, Quote, factor }
+import ./quotes { Quote }
 import ./steps { Outcome, ReviewLimits }
 import ./tables { Points }
 
@@ -235,7 +237,7 @@ fn shares_section(product: Product, lines: [Line]) -> Text {
     ])
   }
 
-  rows.push(["Total", "100%", "", weighted_text(quotes.weighted_total(product, lines))])
+  rows.push(["Total", "100%", "", weighted_text(weighted_total(product, lines))])
   indented(2, rows, [:left, :right])
 }
 
