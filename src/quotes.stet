@@ -1,4 +1,6 @@
 // A product's formula price on one date, with every figure on the way there.
+part proofs/bounded
+
 import time { Date }
 import ./amounts { Price }
 import ./caps { is_within_caps }
@@ -54,7 +56,7 @@ pub fn quote(contract: Contract, tables: Tables, product: Product, date: Date) -
 
   claim if succeeds { result.follows_formula(product) }
 
-  // It's then rounded to the nearest multiple, unless that would break one of the rules below.
+  // It's then rounded to the nearest multiple, unless there's an obstacle to that.
   claim if succeeds and contract.round_to is some(increment) {
     nearest = nearest_multiple(result.to_the_cent, increment)
     if result.allows(nearest, product) {
@@ -70,35 +72,11 @@ pub fn quote(contract: Contract, tables: Tables, product: Product, date: Date) -
       and (is_round(result.unit_price, contract.round_to) or result.unit_price == product.price)
   }
 
-  // It ends up above the original only if it's above it to the cent, and likewise below.
-  claim if succeeds and result.to_the_cent <= product.price { result.unit_price <= product.price }
-  claim if succeeds and result.to_the_cent >= product.price { result.unit_price >= product.price }
-
-  // Rounding never makes a product free.
-  claim if succeeds and result.to_the_cent > 0 { result.unit_price > 0 }
-
-  // Unchanged indexes return exactly the original price.
-  claim if succeeds and (every line in result.lines { line.movement.is_unchanged() }) {
-    result.unit_price == product.price
-  }
-
+  // It keeps to its caps, and unchanged indexes return exactly the original price. What else it
+  // never does is in proofs/bounded.stet.
+  claim if succeeds { is_within_caps(result.unit_price.units, product) }
   claim if succeeds and has_unchanged_indexes(contract, tables, product, date) {
     result.unit_price == product.price
-  }
-
-  // The price doesn't rise unless an index did, and doesn't fall unless one did.
-  claim if succeeds and (every line in result.lines { line.movement.change <= 0 }) {
-    result.unit_price <= product.price
-  }
-
-  claim if succeeds and (every line in result.lines { line.movement.change >= 0 }) {
-    result.unit_price >= product.price
-  }
-
-  // It stays within its caps, to the nearest cent, and doesn't move within its threshold.
-  claim if succeeds { is_within_caps(result.unit_price.units, product) }
-  claim if succeeds and product.limits.threshold is some(threshold) {
-    result.change.measured.abs() > threshold.percent or result.unit_price == product.price
   }
 
   lines = lines_for(contract, tables, product, date)
