@@ -32,94 +32,69 @@ StrayQuote is Shown {
 // separated by commas, and otherwise ignored.
 pub fn Tables.from_csv(text: Str) -> Tables
     fails Conflict | ExtraColumn | StrayQuote | csv.ParseError | csv.RecordError {
-  Tables.of(read_rows(text, separator_of(text)))
+  Tables.of(read_rows(text, find_header(text)))
+}
+
+// The first row, as one separator splits it. Each of its cells is either needed or extra.
+data Header {
+  separator: csv.Separator,
+  line: Size,
+  needed: List<Int>,         // Where each of the four headings first appears, counting from 0.
+  extra: List<ExtraColumn>,  // All the rest, including any repeat of those four.
 }
 
 const separators: List<csv.Separator> = [',', ';', '\t', '|']
+const padding = ascii_set(" \t")
 
-// It's the one that splits the header into the four columns, since notes can mislead a guess. If
-// there's none, the guess only decides how the refusal is worded.
-fn separator_of(text: Str) -> csv.Separator {
-  possible =
-    separators.filter(separator => header_of(text, separator).is_complete() catch _ { false })
+// The separator is the one that gives the four columns, since notes can mislead a guess. If there's
+// none, the guess only decides how the refusal is worded.
+fn find_header(text: Str) -> Header {
+  possible = separators
+    .filter_map(separator => read_header(text, separator) catch _ { return none })
+    .filter(header => header.has_all_four())
 
   // An extra heading may itself list the four between other separators, and then the rows decide.
   if possible.size > 1
-      and possible.first_where(separator => fits_rows(text, separator)) is some(fitting) {
+      and possible.first_where(header => fits_rows(text, header)) is some(fitting) {
     return fitting
   }
 
-  possible.first() else csv.guess_separator(text)
+  possible.first() else read_header(text, csv.guess_separator(text))
 }
 
-fn fits_rows(text: Str, separator: csv.Separator) -> Bool {
-  _ = read_rows(text, separator) catch e { return e is StrayQuote(_) }
+// A stray quote counts as a fit, since its cell is full of this header's separator. Trying the next
+// one could hide that refusal behind a misleading one.
+fn fits_rows(text: Str, header: Header) -> Bool {
+  _ = read_rows(text, header) catch e { return e is StrayQuote(_) }
   true
 }
 
-data Header { line: Size, headings: List<Text> }
-
-const padding = ascii_set(" \t")
-
-fn header_of(text: Str, separator: csv.Separator) -> Header {
+fn read_header(text: Str, separator: csv.Separator) -> Header {
   var reader = csv.reader(text, separator)
-  if not reader.next() { return Header { line: 1, headings: [] } }
-  Header {
-    line: reader.line,
-    headings: reader.row.map(heading => copy heading.trim_chars(padding)),
-  }
-}
+  if not reader.next() { return Header { separator, line: 1, needed: [], extra: [] } }
 
-fn Header.is_complete(self) -> Bool { csv.column_names<Row>().all(name => @headings.has(name)) }
-
-fn read_rows(text: Str, separator: csv.Separator) -> List<Row> {
-  refuse_stray_quotes(text, separator)
-  header = header_of(text, separator)
-  if separator == ',' { refuse_extra_columns(header.headings) }
-
-  decimal_mark: csv.DecimalMark = if separator == ';' { :comma } else { :point }
-  records = csv.RecordOptions { trim_cells: true, decimal_mark }
-
-  // This fails, and names the column that's missing.
-  if not header.is_complete() { return csv.decode<Row>(text, separator, records) }
-
-  // The rest is read by lines, since `csv.decode` would judge the extra columns too.
-  columns = needed_columns(header)
-  var rows = List<Row>()
-  var reader = csv.named_line_reader_with(csv.Options {
-    separator,
-    header_rules: csv.HeaderRules { duplicate_names: :first },
-    max_row_bytes: system.no_limit,
-  })
-
-  for line in text.split_inclusive('\n') {
-    match reader.add_line(line) {
-      // A spreadsheet saves its empty rows too, and they stay empty whatever an extra column holds.
-      :row => if not columns.all(at => reader.row[at].trim_chars(padding).is_empty()) {
-        rows.push(reader.decode<Row>(records))
-      }
-      :invalid(kind) => fail csv.ParseError { line: reader.error_line(), kind }
-      :need_input => {}
+  var header = Header { separator, line: reader.line, needed: [], extra: [] }
+  var unseen = csv.column_names<Row>()
+  for at, cell in reader.row {
+    heading = cell.trim_chars(padding)
+    if unseen.find(heading) is some(found) {
+      _ = unseen.remove(found)
+      header.needed.push(at)
+    } else {
+      header.extra.push(ExtraColumn { position: at + 1, heading })
     }
   }
 
-  if reader.end() is :invalid(kind) { fail csv.ParseError { line: reader.error_line(), kind } }
-  rows
+  header
 }
 
-// Where the four columns are. Any other heading may be repeated, but theirs may not.
-fn needed_columns(header: Header) -> List<Int> {
-  needed = csv.column_names<Row>()
-  var columns = List<Int>()
-  for at, heading in header.headings {
-    if needed.has(heading) { columns.push(at) }
-  }
+fn Header.has_all_four(self) -> Bool { @needed.size == csv.column_names<Row>().size }
 
-  if columns.size > needed.size {
-    fail csv.ParseError { line: header.line, kind: :duplicate_column }
-  }
-
-  columns
+fn read_rows(text: Str, header: Header) -> List<Row> {
+  // This has a pass of its own, since a stray quote can be the cause of any other fault.
+  refuse_stray_quotes(text, header.separator)
+  refuse_bad_headings(text, header)
+  decode_rows(text, header)
 }
 
 // All that's between two ditto marks is one cell. If they're a row apart, that cell has a line
@@ -138,13 +113,46 @@ fn refuse_stray_quotes(text: Str, separator: csv.Separator) {
   }
 }
 
-// Between commas, 103,9 is two cells. An extra column could take one of them, and the other would
-// pass for the value.
-fn refuse_extra_columns(headings: [Text]) {
-  needed = csv.column_names<Row>()
-  for at, heading in headings {
-    if not needed.has(heading) or headings[..at].has(heading) {
-      fail ExtraColumn { position: at + 1, heading }
+fn refuse_bad_headings(text: Str, header: Header) {
+  // Between commas, 103,9 is two cells. An extra column could take one of them, and the other would
+  // pass for the value.
+  if header.separator == ',' and header.extra.first() is some(column) { fail column }
+
+  // The csv library words this refusal, with the headings that may be misspellings. It has no call
+  // that checks just a header, but `decode` does so before it reads a row.
+  if not header.has_all_four() {
+    _ = csv.decode<Row>(text, header.separator, csv.RecordOptions { trim_cells: true })
+  }
+
+  // Any other heading may be repeated.
+  names = csv.column_names<Row>()
+  if header.extra.any(column => names.has(column.heading)) {
+    fail csv.ParseError { line: header.line, kind: :duplicate_column }
+  }
+}
+
+// This goes by lines, since `csv.decode` would judge the extra columns too.
+fn decode_rows(text: Str, header: Header) -> List<Row> {
+  decimal_mark: csv.DecimalMark = if header.separator == ';' { :comma } else { :point }
+  records = csv.RecordOptions { trim_cells: true, decimal_mark }
+  var rows = List<Row>()
+  var reader = csv.named_line_reader_with(csv.Options {
+    separator: header.separator,
+    header_rules: csv.HeaderRules { duplicate_names: :first },
+    max_row_bytes: system.no_limit,
+  })
+
+  for line in text.split_inclusive('\n') {
+    match reader.add_line(line) {
+      // A spreadsheet saves its empty rows too, and they stay empty whatever an extra column holds.
+      :row => if not header.needed.all(at => reader.row[at].trim_chars(padding).is_empty()) {
+        rows.push(reader.decode<Row>(records))
+      }
+      :invalid(kind) => fail csv.ParseError { line: reader.error_line(), kind }
+      :need_input => {}
     }
   }
+
+  if reader.end() is :invalid(kind) { fail csv.ParseError { line: reader.error_line(), kind } }
+  rows
 }
