@@ -1,25 +1,131 @@
 # Indexed supply contract prices
 
-A library, with a small command, that prices a delivery under a long-term contract that's tied to
-wage and material indexes. It selects the months, links series that changed their base year, applies
-thresholds and caps, and writes out a calculation that the customer can check by hand. Prices may
-stand between reviews and be rounded to an agreed amount, and it can list them all for a date.
+This is a library, with a small command, that works out what a delivery costs under a long-term supply
+contract. It's made for a maker of traffic lights who supplies cities for years at a time. Part of each
+product's price is fixed, and the rest follows published indexes, such as those for wages or metals:
 
     price = original price × (fixed share + Σ share × current index / base index)
 
+You give it the contract, the index tables and a delivery date. It selects the months, links series that
+changed their base year, and applies the contract's thresholds and caps. It then writes out a calculation
+that the city can check by hand. It can also keep prices steady between reviews, round them to an agreed
+amount, and list them all for a date.
+
+## Pricing a delivery
+
+In [this contract](demo/simple/contract.json), a signal head cost EUR 1000.00 in January 2024. Of that,
+20% is fixed, and 80% follows wages as they stood two months before the delivery.
+
+```json
+{
+  "name": "Signal heads for Musterstadt",
+  "base_month": "2024-01",
+  "lag_months": 2,
+  "products": [
+    {
+      "id": "head",
+      "price": 1000.00,
+      "fixed_percent": 20,
+      "shares": [{ "percent": 80, "index": "wages", "base_year": 2020 }]
+    }
+  ]
+}
+```
+
+[The index tables](demo/simple/indexes.csv) say that wages had risen by 10% by November 2024.
+
+```csv
+index,base_year,month,value
+wages,2020,2024-01,100
+wages,2020,2024-11,110
+```
+
+To price 24 heads that are delivered on 15 January 2025, run this in the project's folder:
+
+```sh
+stet build
+tmp/main demo/simple/contract.json demo/simple/indexes.csv head 2025-01-15 --quantity 24
+```
+
+The second command prints the calculation:
+
+```text
+Contract    Signal heads for Musterstadt
+Base month  2024-01
+Index lag   2 months
+Product     head
+Due         2025-01-15
+Delivered   2025-01-15
+
+Price on the delivery date, 2025-01-15
+
+  Index wages (2020=100)
+    Base 2024-01     100
+    Current 2024-11  110
+    Change           +10.0000% (current / base = 1.100000)
+
+  Share  Percent  Factor    Weighted
+  fixed      20%  1.000000  20%
+  wages      80%  1.100000  88%
+  Total     100%            108%
+
+  Change      +8.0000% (weighted total = 1.080000)
+  Unit price  EUR 1000.00 × 1.080000 = EUR 1080.00
+
+Invoice: 24 × EUR 1080.00 = EUR 25920.00
+
+Levels after ≈ are shown to 4 places, but are used unrounded. Factors are rounded
+to 6 places and prices to the cent, with a half going up. Prices are before VAT.
+```
+
+## What's proved, and what's only tested
+
+Stet's compiler proves these rules for every contract and any index values:
+
+- Before any agreed rounding, a price follows the formula to the cent, with its thresholds and caps. Rounded
+  or not, it keeps to the product's caps, to the nearest cent.
+- Unchanged indexes return exactly the original price.
+- A change of base year doesn't count as a price movement. But if the old and new series have no month
+  in common, any drift between them during the new base year does.
+- A delivery that the supplier delayed never costs more than it would have on time, by the same tables.
+- If an index value that the price needs is missing, there's no price. But the tables decide where a
+  series starts and ends, so losing its first or last row may just move a link between two series.
+- With reviews, a price changes only at a review, and only toward what the formula gives on that day.
+
+That a product's shares total exactly 100% is checked whenever one is read or built.
+
+Reading the contract and the tables from their files is only tested. So are the printed calculation, the
+price list's CSV and the command. The last section has [the checks in detail](#the-checks-in-detail).
+
+## Slips that aren't caught
+
+Some slips look like good input, and get a price with no warning:
+
+- The file of tables is cut off inside its last value.
+- An index is misspelled in a row that a link rests on, so the link moves.
+- A value is filed under the wrong base year.
+- `103;9` is typed for `103,9` in a row that leaves out its note, so the 9 passes for the note.
+- A field inside `limits` is `null`, which means no limit.
+- There are ditto marks in several columns. Each cell is judged by itself, so under a header with
+  two extra columns, these two rows pass for one:
+
+      wages;2020;2025-11;120;";final
+      ";";2025-12;121;office;"
+
 ## The command
 
-    stet build
-    tmp/main demo/contract.json demo/indexes.csv controller 2026-04-14
+The command takes the contract, the tables, a product's id and the delivery date. This demo has a late
+delivery, with limits and with indexes that changed their base year:
+
     tmp/main demo/contract.json demo/indexes.csv signal-head 2026-04-14 --due 2026-02-27 --quantity 24
 
-The last one prints [demo/late-delivery.txt](demo/late-delivery.txt). The demo's figures are made up.
+It prints [demo/late-delivery.txt](demo/late-delivery.txt). The figures in all the demos are made up.
 
 A delivery after `--due` gets the lower of the two dates' prices, unless `--excused` says that the
 delay wasn't the supplier's fault. Without `--due`, it counts as on time. The exit code is 1 if the
 delivery can't be priced, 2 for a bad file or option, and 3 if output was lost.
 
-The second demo's prices stand between [reviews](#reviews):
+Another demo's prices stand between [reviews](#reviews):
 
     tmp/main demo/reviews/contract.json demo/reviews/indexes.csv signal-head 2027-01-08 --due 2026-12-18 --quantity 24
     tmp/main demo/reviews/contract.json demo/reviews/indexes.csv --price-list 2027-01-08
@@ -67,7 +173,7 @@ its price isn't the nearest multiple, if it isn't.
 
 ## The contract
 
-It's JSON, as in [demo/contract.json](demo/contract.json). An unknown field is refused.
+A contract is JSON, as in [demo/contract.json](demo/contract.json). An unknown field is refused.
 
 | Field | Meaning |
 |-|-|
@@ -142,7 +248,7 @@ rounding.
 
 ## The index tables
 
-They're CSV with the columns `index`, `base_year`, `month` and `value`, in any order, as in
+The tables are CSV with the columns `index`, `base_year`, `month` and `value`, in any order, as in
 [demo/indexes.csv](demo/indexes.csv).
 
 | Separated by | A value is written | Any other column is |
@@ -181,22 +287,9 @@ movement. A month in common avoids this: add the new series' value for that year
 Adding later months to an old series, earlier ones to a new series, or a series in between can move a
 link, and so change a price that was already worked out. So keep the tables that an invoice used.
 
-## Slips that aren't caught
+## The checks in detail
 
-Some slips look like good input, and get a price with no warning:
-
-- The file of tables is cut off inside its last value.
-- An index is misspelled in a row that a link rests on, so the link moves.
-- A value is filed under the wrong base year.
-- `103;9` is typed for `103,9` in a row that leaves out its note, so the 9 passes for the note.
-- A field inside `limits` is `null`, which means no limit.
-- There are ditto marks in several columns. Each cell is judged by itself, so these two rows pass for
-  one row with two notes:
-
-      wages;2020;2025-11;120;";final
-      ";";2025-12;121;office;"
-
-## What's proved, and what's tested
+### Proved
 
 The proofs run from `Tables.of(rows)` and a `Contract` to the `Invoice` or the price list. Unless a line
 says otherwise, they hold for any index values, including rounded series that disagree where they overlap.
@@ -276,21 +369,31 @@ changes a price: tables that differ only in those indexes give the same one, whe
 - `invoice` and `price_list` always end with an answer or a refusal, unless they run out of memory or
   stack.
 
-The claims' terms are in [levels.stet](src/levels.stet), [coverage.stet](src/coverage.stet) and
-[steps.stet](src/steps.stet), and `stet prove --list-claims` lists the claims. They rely on those of
-Stet's own libraries.
+`stet prove --list-claims` lists the claims, which rely on those of Stet's own libraries. Their main terms
+are in [levels.stet](src/levels.stet), [coverage.stet](src/coverage.stet),
+[ordinary.stet](src/ordinary.stet), [caps.stet](src/caps.stet) and [steps.stet](src/steps.stet).
 
-**Checked at run time,** whenever a product is read or built: its shares total exactly 100%. A file
-that breaks this is refused, and code that builds such a product panics. The same goes for a
-contract's products having different ids, its first review coming after its base month, and its having
-reviews if a product has review limits.
+### Checked at run time
 
-**Only tested:** reading the JSON and the CSV, which missing value a refusal names, which obstacle a
-quote names, the printed calculation, the price list's CSV, and the command. That a value with a decimal
-comma is read whole or refused is tried with random values, column orders and extra columns, for each
-separator, in rows that have all four of their cells. That stray quotes hide no row is tried with any
-number down one column, and with two anywhere. That extra columns are ignored is tried with random
-headings and notes. Prices are compared with a plain model under random rebasing, with and without
-reviews and `round_to`. test/audit.py checks 1,300 printed calculations against rounded tables, 500 of
-them with reviews and 550 with `round_to`. It chooses the links itself, and then tries each again with a
-row missing. test/outside-caller.sh runs the example above in a project of its own.
+A file that breaks one of these rules is refused, and code that builds such a contract or product panics.
+
+- A product's shares total exactly 100%.
+- A contract's products have different ids.
+- A contract's first review comes after its base month.
+- A contract has reviews if any of its products has review limits.
+
+### Only tested
+
+No proof covers reading the JSON and the CSV, which missing value a refusal names, which obstacle a quote
+names, the printed calculation, the price list's CSV, or the command. Beside their plain examples, the
+tests do the following:
+
+- They try values with a decimal comma, which have to be read whole or refused. The values, column orders
+  and extra columns are random, for each separator, in rows that have all four of their cells.
+- They put any number of stray quotes down one column, or two anywhere, and check that no row is hidden.
+- They give extra columns random headings and notes, and check that those are ignored.
+- They compare prices with a plain model under random rebasing, with and without reviews and `round_to`.
+- test/audit.py checks 1,300 printed calculations against rounded tables, 500 of them with reviews and 550
+  with `round_to`. It chooses the links itself, and then tries each again with a row missing.
+- test/readme.sh runs the first example on this page, and test/outside-caller.sh runs the library's
+  example in a project of its own.

@@ -269,7 +269,7 @@ test "a bad round_to exits with 2" with scenarios {
   })
 }
 
-test "the command prices the second demo in whole euros" with scenarios {
+test "the command prices the demo with reviews in whole euros" with scenarios {
   with_demo(() => {
     write_file("c.json", with_round_to(reviewed_contract, "1"))
     write_file("i.csv", reviewed_indexes)

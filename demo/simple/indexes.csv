@@ -1,0 +1,3 @@
+index,base_year,month,value
+wages,2020,2024-01,100
+wages,2020,2024-11,110
