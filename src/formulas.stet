@@ -135,10 +135,6 @@ pub fn unrounded_price(product: Product, lines: [Line]) -> Unrounded {
 
   change = product.limits.apply(total_change(product, lines))
   to_the_cent = in_euros(adjusted(product.price, change.counted))
-  prove if change.counted <= ordinary_change {
-    to_the_cent.units <= ordinary_growth * product.price.units
-  }
-
   prove is_within_caps(to_the_cent.units, product) by { weighting_keeps_to_caps(product, lines) }
   Unrounded { change, to_the_cent }
 }

@@ -19,6 +19,7 @@ pub proof fn rounding_to_a_cent_changes_no_price(
 
   if history_until(contract, tables, product, date) returns some(plain) {
     if history_until(in_cents, tables, product, date) returns some(rounded) {
+      // Each review has the same formula price, so it takes the same step.
       prove every number, review in plain.reviews {
         rounded.reviews[number].formula.unit_price == review.formula.unit_price
       } by {
